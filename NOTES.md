@@ -1,0 +1,24 @@
+# Notes
+
+## Open questions
+SPEC.md is a brief, so these were decided without the owner.
+
+- **What does a record hold?** A sprite is a rectangle of an image file, a sound is a file and a volume, and an animation is a list of steps. A step shows a sprite, starts a sound or plays another animation, and then waits. Other fields would need a new version of the format.
+- **May a sprite and a sound have the same name?** No. There's one name index, and each name in it means one asset.
+- **May a received animation play one that comes later in the block?** No, even if there's no cycle. Baking always puts the inner one first, and with that rule each field is checked against earlier fields alone, in one pass that needs no memory.
+- **How deep or long may an animation be?** SPEC.md gives no limit, so there's none. A small approved block can hold an animation that would take centuries to play, or that's nested thousands deep. Should the verifier refuse those, and above what size?
+
+## Rules that must always hold
+1. In an approved block, every offset that the game can reach is aligned, lies inside the block and leads to the right kind of record.
+2. No animation in an approved block contains itself, directly or through others, and none that does can be baked.
+3. No block, however hostile, makes the verifier crash, hang or use up memory.
+4. A refusal names the first bad field, and a block that has no bad field is approved.
+5. The same assets bake to identical bytes in any input order.
+6. A baked block is approved, and holds just the assets that went in, with each string stored once.
+7. A binary search of an approved block's index finds each asset by its name.
+
+## Other rules
+- Names are compared and sorted by their bytes, so "Hero" and "hero" are two names.
+- A name or a file may be empty, and so may an animation or a whole block.
+- Two assets with one name are refused even if they're otherwise the same.
+- If several assets are wrong, which one `bake` reports doesn't depend on their order.
