@@ -1,0 +1,43 @@
+// What goes into a block, and why it may not.
+//
+// Names and files are bytes and not Strs, so that a C++ caller's bad UTF-8 is refused with a reason
+// and doesn't stop its process.
+
+import ./layout { Kind }
+
+// A rectangle of an image, in pixels.
+pub data Sprite { image: [u8], x: u32, y: u32, width: u32, height: u32 }
+
+pub data Sound { file: [u8], volume: u32 }
+
+pub type Content = sprite(Sprite) | sound(Sound)
+
+pub data Asset { name: [u8], content: Content }
+
+pub fn Asset.kind(self) -> Kind {
+  match @content {
+    :sprite(_) => :sprite
+    :sound(_) => :sound
+  }
+}
+
+pub fn Asset.file(self) -> [u8]? {
+  match @content {
+    :sprite(sprite) => sprite.image
+    :sound(sound) => sound.file
+  }
+}
+
+// Why some assets can't be baked. Each Text is the name of the asset that's at fault.
+pub type BadAssets = duplicate_name(Text) | bad_name(Text) | bad_file(Text) | too_large
+
+BadAssets is Shown {
+  fn text(self) -> Text {
+    match self {
+      :duplicate_name(name) => "two assets are named \"{name}\""
+      :bad_name(name) => "the name \"{name}\" isn't UTF-8, or has a zero byte"
+      :bad_file(name) => "the file of \"{name}\" isn't UTF-8, or has a zero byte"
+      :too_large => "the block would take 4 GiB or more"
+    }
+  }
+}

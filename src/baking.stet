@@ -1,0 +1,132 @@
+// Lays assets out as a block.
+
+import ./assets { Asset, BadAssets }
+import ./layout { Table }
+import ./strings { Strings }
+
+pub fn bake(assets: [Asset]) -> List<u8> fails BadAssets {
+  // Nothing after this line sees the caller's order.
+  sorted = assets.sorted_by(asset => asset.name)
+  for i in 1..sorted.size {
+    name = sorted[i].name
+    if name == sorted[i - 1].name { fail :duplicate_name(name.utf8_lossy()) }
+  }
+
+  lay_out(sorted)
+}
+
+// The assets have to be in strictly rising order of their names.
+fn lay_out(assets: [Asset]) -> List<u8> fails BadAssets {
+  strings = Strings.of(assets)
+  directory = Directory.of(record_counts(assets, strings))
+  plan = Plan { directory, strings, asset_offsets: place_assets(assets, directory) }
+
+  var block = List<u8>()
+  block.reserve_exact(directory.block_size)
+  put_header(edit block, directory)
+  put_strings(edit block, plan)
+  put_sprites(edit block, plan, assets)
+  put_sounds(edit block, plan, assets)
+  put_index(edit block, plan, assets)
+  block
+}
+
+// A number for each table.
+type PerTable = [Int; 7]
+
+fn record_counts(assets: [Asset], strings: Strings) -> PerTable {
+  var counts = [0; 7]
+  counts[Int(Table.strings)] = strings.sorted.size
+  counts[Int(Table.text)] =
+    strings.sorted.sum(text => layout.padded_size(text.size)) / layout.word_size
+  counts[Int(Table.index)] = assets.size
+  for asset in assets { counts[Int(asset.kind().home)] += 1 }
+  counts
+}
+
+// Where each table goes. A block that has one is small enough for every offset to fit in a u32.
+type Directory { starts: PerTable, counts: PerTable, block_size: u32 }
+
+fn Directory.of(counts: PerTable) -> Directory fails BadAssets {
+  var starts = [0; 7], end = layout.header_size
+  for i, table in Table.all {
+    if counts[i] > (layout.max_block_size - end) / table.record_size { fail :too_large }
+    starts[i] = end
+    end += counts[i] * table.record_size
+  }
+
+  Directory { starts, counts, block_size: u32(end) }
+}
+
+fn Directory.offset(self, table: Table, position: Int) -> u32 {
+  u32(@starts[Int(table)] + position * table.record_size)
+}
+
+// Returns the offset of each asset's record.
+fn place_assets(assets: [Asset], directory: Directory) -> List<u32> {
+  var placed = [0; 7], offsets = List<u32>()
+  for asset in assets {
+    table = asset.kind().home
+    offsets.push(directory.offset(table, placed[Int(table)]))
+    placed[Int(table)] += 1
+  }
+
+  offsets
+}
+
+// Where everything goes, so that the block can be written from front to back.
+type Plan { directory: Directory, strings: Strings, asset_offsets: List<u32> }
+
+fn Plan.name_offset(self, asset: Size) -> u32 {
+  @directory.offset(:strings, @strings.rank_of_name(asset))
+}
+
+fn Plan.file_offset(self, file: [u8]) -> u32 {
+  @directory.offset(:strings, @strings.rank_of_file(file))
+}
+
+inline fn put_fields(edit block: List<u8>, fields: [u32]) {
+  for field in fields { block.put_le32(field) }
+}
+
+fn put_header(edit block: List<u8>, directory: Directory) {
+  put_fields(edit block, [layout.magic, layout.version, directory.block_size])
+  for i, table in Table.all {
+    put_fields(edit block, [directory.offset(table, 0), u32(directory.counts[i])])
+  }
+}
+
+// Writes both the strings table and the text table.
+fn put_strings(edit block: List<u8>, plan: Plan) {
+  var text_offset = Int(plan.directory.offset(:text, 0))
+  for text in plan.strings.sorted {
+    put_fields(edit block, [u32(text_offset), u32(text.size)])
+    text_offset += layout.padded_size(text.size)
+  }
+
+  for text in plan.strings.sorted {
+    block.extend(text)
+    block.grow_by(layout.padded_size(text.size) - text.size, 0)
+  }
+}
+
+fn put_sprites(edit block: List<u8>, plan: Plan, assets: [Asset]) {
+  for i, asset in assets {
+    :sprite(sprite) = asset.content else continue
+    put_fields(edit block, [plan.name_offset(i), plan.file_offset(sprite.image)])
+    put_fields(edit block, [sprite.x, sprite.y, sprite.width, sprite.height])
+  }
+}
+
+fn put_sounds(edit block: List<u8>, plan: Plan, assets: [Asset]) {
+  for i, asset in assets {
+    :sound(sound) = asset.content else continue
+    put_fields(edit block, [plan.name_offset(i), plan.file_offset(sound.file), sound.volume])
+  }
+}
+
+fn put_index(edit block: List<u8>, plan: Plan, assets: [Asset]) {
+  for i, asset in assets {
+    put_fields(edit block, [plan.name_offset(i), u32(Int(asset.kind())), plan.asset_offsets[i]])
+  }
+}
