@@ -10,7 +10,11 @@ pub data Sprite { image: [u8], x: u32, y: u32, width: u32, height: u32 }
 
 pub data Sound { file: [u8], volume: u32 }
 
-pub type Content = sprite(Sprite) | sound(Sound)
+// One step of an animation. It shows a sprite, starts a sound or plays another animation, which it
+// names as its target, and then waits for hold_ms.
+pub data Step { kind: Kind, target: [u8], hold_ms: u32 }
+
+pub type Content = sprite(Sprite) | sound(Sound) | animation([Step])
 
 pub data Asset { name: [u8], content: Content }
 
@@ -18,6 +22,7 @@ pub fn Asset.kind(self) -> Kind {
   match @content {
     :sprite(_) => :sprite
     :sound(_) => :sound
+    :animation(_) => :animation
   }
 }
 
@@ -25,11 +30,34 @@ pub fn Asset.file(self) -> [u8]? {
   match @content {
     :sprite(sprite) => sprite.image
     :sound(sound) => sound.file
+    :animation(_) => none
   }
 }
 
+pub fn Asset.steps(self) -> [Step] {
+  if @content is :animation(steps) { steps } else { [] }
+}
+
+// Names one step of an animation. Steps are counted from 0.
+pub data StepOf { animation: Text, step: Size }
+
+pub fn StepOf.new(animation: Asset, step: Size) -> StepOf {
+  StepOf { animation: animation.name.utf8_lossy(), step }
+}
+
+StepOf is Shown {
+  fn text(self) -> Text { "step {@step} of \"{@animation}\"" }
+}
+
 // Why some assets can't be baked. Each Text is the name of the asset that's at fault.
-pub type BadAssets = duplicate_name(Text) | bad_name(Text) | bad_file(Text) | too_large
+pub type BadAssets =
+  | duplicate_name(Text)
+  | bad_name(Text)
+  | bad_file(Text)
+  | unknown_target(StepOf)
+  | wrong_kind(StepOf)
+  | contains_itself(StepOf)
+  | too_large
 
 BadAssets is Shown {
   fn text(self) -> Text {
@@ -37,6 +65,9 @@ BadAssets is Shown {
       :duplicate_name(name) => "two assets are named \"{name}\""
       :bad_name(name) => "the name \"{name}\" isn't UTF-8, or has a zero byte"
       :bad_file(name) => "the file of \"{name}\" isn't UTF-8, or has a zero byte"
+      :unknown_target(step) => "{step} names an asset that doesn't exist"
+      :wrong_kind(step) => "{step} names an asset of another kind"
+      :contains_itself(step) => "{step} makes that animation contain itself"
       :too_large => "the block would take 4 GiB or more"
     }
   }

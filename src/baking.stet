@@ -2,6 +2,7 @@
 
 import ./assets { Asset, BadAssets }
 import ./layout { Table }
+import ./nesting
 import ./strings { Strings }
 
 pub fn bake(assets: [Asset]) -> List<u8> fails BadAssets {
@@ -19,7 +20,10 @@ pub fn bake(assets: [Asset]) -> List<u8> fails BadAssets {
 fn lay_out(assets: [Asset]) -> List<u8> fails BadAssets {
   strings = Strings.of(assets)
   directory = Directory.of(record_counts(assets, strings))
-  plan = Plan { directory, strings, asset_offsets: place_assets(assets, directory) }
+  targets = nesting.find_targets(assets, strings)
+  order = nesting.inner_first(assets, targets)
+  asset_offsets = place_assets(assets, order, directory)
+  plan = Plan { directory, strings, targets, order, asset_offsets }
 
   var block = List<u8>()
   block.reserve_exact(directory.block_size)
@@ -27,6 +31,8 @@ fn lay_out(assets: [Asset]) -> List<u8> fails BadAssets {
   put_strings(edit block, plan)
   put_sprites(edit block, plan, assets)
   put_sounds(edit block, plan, assets)
+  put_animations(edit block, plan, assets)
+  put_steps(edit block, plan, assets)
   put_index(edit block, plan, assets)
   block
 }
@@ -39,6 +45,7 @@ fn record_counts(assets: [Asset], strings: Strings) -> PerTable {
   counts[Int(Table.strings)] = strings.sorted.size
   counts[Int(Table.text)] =
     strings.sorted.sum(text => layout.padded_size(text.size)) / layout.word_size
+  counts[Int(Table.steps)] = assets.sum(asset => asset.steps().size)
   counts[Int(Table.index)] = assets.size
   for asset in assets { counts[Int(asset.kind().home)] += 1 }
   counts
@@ -63,11 +70,11 @@ fn Directory.offset(self, table: Table, position: Int) -> u32 {
 }
 
 // Returns the offset of each asset's record.
-fn place_assets(assets: [Asset], directory: Directory) -> List<u32> {
-  var placed = [0; 7], offsets = List<u32>()
-  for asset in assets {
-    table = asset.kind().home
-    offsets.push(directory.offset(table, placed[Int(table)]))
+fn place_assets(assets: [Asset], order: [Size], directory: Directory) -> List<u32> {
+  var placed = [0; 7], offsets = List.filled(assets.size, u32(0))
+  for i in order {
+    table = assets[i].kind().home
+    offsets[i] = directory.offset(table, placed[Int(table)])
     placed[Int(table)] += 1
   }
 
@@ -75,7 +82,15 @@ fn place_assets(assets: [Asset], directory: Directory) -> List<u32> {
 }
 
 // Where everything goes, so that the block can be written from front to back.
-type Plan { directory: Directory, strings: Strings, asset_offsets: List<u32> }
+type Plan {
+  directory: Directory,
+  strings: Strings,
+  // For each asset, the assets that its steps name.
+  targets: List<List<Size>>,
+  // The order in which the assets go into their tables.
+  order: List<Size>,
+  asset_offsets: List<u32>,
+}
 
 fn Plan.name_offset(self, asset: Size) -> u32 {
   @directory.offset(:strings, @strings.rank_of_name(asset))
@@ -111,17 +126,36 @@ fn put_strings(edit block: List<u8>, plan: Plan) {
 }
 
 fn put_sprites(edit block: List<u8>, plan: Plan, assets: [Asset]) {
-  for i, asset in assets {
-    :sprite(sprite) = asset.content else continue
+  for i in plan.order {
+    :sprite(sprite) = assets[i].content else continue
     put_fields(edit block, [plan.name_offset(i), plan.file_offset(sprite.image)])
     put_fields(edit block, [sprite.x, sprite.y, sprite.width, sprite.height])
   }
 }
 
 fn put_sounds(edit block: List<u8>, plan: Plan, assets: [Asset]) {
-  for i, asset in assets {
-    :sound(sound) = asset.content else continue
+  for i in plan.order {
+    :sound(sound) = assets[i].content else continue
     put_fields(edit block, [plan.name_offset(i), plan.file_offset(sound.file), sound.volume])
+  }
+}
+
+fn put_animations(edit block: List<u8>, plan: Plan, assets: [Asset]) {
+  var steps_before = 0
+  for i in plan.order {
+    :animation(steps) = assets[i].content else continue
+    steps_offset = plan.directory.offset(:steps, steps_before)
+    put_fields(edit block, [plan.name_offset(i), steps_offset, u32(steps.size)])
+    steps_before += steps.size
+  }
+}
+
+fn put_steps(edit block: List<u8>, plan: Plan, assets: [Asset]) {
+  for i in plan.order {
+    for j, step in assets[i].steps() {
+      target_offset = plan.asset_offsets[plan.targets[i][j]]
+      put_fields(edit block, [u32(Int(step.kind)), target_offset, step.hold_ms])
+    }
   }
 }
 

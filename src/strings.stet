@@ -7,6 +7,7 @@ import ./layout
 // of the other files follow those.
 pub type Strings {
   ids: Map<[u8], Size>,
+  asset_count: Size,
   pub readonly sorted: List<[u8]>,
   // For each id, where its string is in `sorted`.
   ranks: List<Size>,
@@ -31,7 +32,13 @@ pub fn Strings.of(assets: [Asset]) -> Strings fails BadAssets {
   order = texts.sorted_indexes((a, b) => a.less(b))
   var ranks = List<Size>.filled(texts.size, 0)
   for rank, id in order { ranks[id] = rank }
-  Strings { ids, sorted: order.map(id => texts[id]), ranks }
+  Strings { ids, asset_count: assets.size, sorted: order.map(id => texts[id]), ranks }
+}
+
+// Returns the position of the asset that has this name.
+pub fn Strings.asset_named(self, name: [u8]) -> Size? {
+  id = try @ids.get(name)
+  if id < @asset_count { id } else { none }
 }
 
 // Where the name of the asset at this position is among the sorted strings.
