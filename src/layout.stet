@@ -3,6 +3,7 @@
 pub const magic: u32 = 0x544b_4142  // This is "BAKT" as a little-endian number.
 pub const version: u32 = 1
 pub const word_size = 4
+pub const directory_start = 12
 pub const header_size = 68
 
 // The header's size field is a u32, and a block is a whole number of words.

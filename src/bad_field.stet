@@ -1,0 +1,62 @@
+// Says which field of a block is bad, and why. These are plain values, so a refusal needs no
+// memory.
+
+import ./layout { Table }
+
+// A record's place in its table, or a step's place in its animation, counted from 0.
+pub data Row { table: Table, position: Size }
+pub data StepRow { animation: Size, position: Size }
+
+// What holds a field. `directory` is the header's offset and count for one table.
+pub type Holder = header | directory(Table) | row(Row) | step(StepRow)
+
+pub type Field =
+  | magic
+  | version
+  | size
+  | offset
+  | count
+  | text
+  | name
+  | image
+  | file
+  | steps
+  | step_count
+  | kind
+  | target
+
+pub table Problem | explanation: Str {
+  truncated       | "is cut off by the end of the block"
+  wrong_magic     | "doesn't mark this as a block of assets"
+  unknown_version | "is a version that this library doesn't know"
+  wrong_size      | "isn't the size of the block"
+  misplaced       | "doesn't point to the end of what comes before"
+  overrun         | "reaches past the space that there is"
+  left_over       | "includes space that nothing uses"
+  wrong_count     | "isn't the number of assets"
+}
+
+pub data BadField { holder: Holder, field: Field, problem: Problem }
+
+pub fn BadField.new(holder: Holder, field: Field, problem: Problem) -> BadField {
+  BadField { holder, field, problem }
+}
+
+// The way to the field, such as "animations[2].steps[0].target".
+export fn BadField.path(self) -> Text {
+  holder = match @holder {
+    :header => "header"
+    :directory(table) => "header.{table.name}"
+    :row(row) => "{row.table.name}[{row.position}]"
+    :step(step) => "animations[{step.animation}].steps[{step.position}]"
+  }
+
+  "{holder}.{@field.name}"
+}
+
+// The path, and what's wrong there.
+export fn BadField.message(self) -> Text { "{@path()} {@problem.explanation}" }
+
+BadField is Shown {
+  fn text(self) -> Text { @message() }
+}
