@@ -33,6 +33,9 @@ pub table Problem | explanation: Str {
   misplaced       | "doesn't point to the end of what comes before"
   overrun         | "reaches past the space that there is"
   left_over       | "includes space that nothing uses"
+  bad_text        | "isn't UTF-8, or has a zero byte"
+  unterminated    | "isn't followed by zeros"
+  out_of_order    | "doesn't sort after the one before it"
   wrong_count     | "isn't the number of assets"
 }
 

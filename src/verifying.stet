@@ -3,12 +3,13 @@
 
 must not panic
 
-import ./bad_field { BadField }
+import ./bad_field { BadField, Holder, Row }
 import ./layout { Table }
 
 pub fn verify(block: [u8]) fails BadField {
   check_preamble(block)
-  _ = read_tables(block)
+  tables = read_tables(block)
+  check_strings(block, tables)
 }
 
 fn check_preamble(block: [u8]) fails BadField {
@@ -64,4 +65,30 @@ inline fn read_extent(block: [u8], table: Table, start: Offset) -> Extent fails 
   end = start + count * table.record_size
   if end > block.size { fail BadField(:directory(table), :count, :overrun) }
   Extent { start, count, end }
+}
+
+fn row(table: Table, position: Size) -> Holder { :row(Row { table, position }) }
+
+// No two strings share any text, so a hostile block can't have the same bytes read over and over.
+fn check_strings(block: [u8], tables: Tables) fails BadField {
+  var start = tables.text.start, previous = block[..0]
+  for i in 0..tables.strings.count {
+    holder = row(:strings, i)
+    at = tables.strings.start + i * Table.strings.record_size
+    if block.load_le32(at) != start { fail BadField(holder, :text, :misplaced) }
+    size = Int(block.load_le32(at + 4))
+    end = start + layout.padded_size(size)
+    if end > tables.text.end { fail BadField(holder, :size, :overrun) }
+
+    text = block[start..start + size]
+    if not layout.is_storable(text) { fail BadField(holder, :text, :bad_text) }
+    if not block[start + size..end].all(byte => byte == 0) {
+      fail BadField(holder, :text, :unterminated)
+    }
+
+    if i > 0 and not previous.less(text) { fail BadField(holder, :text, :out_of_order) }
+    (start, previous) = (end, text)
+  }
+
+  if start != tables.text.end { fail BadField(:directory(:text), :count, :left_over) }
 }

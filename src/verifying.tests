@@ -1,6 +1,6 @@
 import ./bad_field { Problem }
 import ./baking { bake }
-import ./samples { animation, play, show, sound, sprite, start }
+import ./samples { animation, play, show, sound, sprite, start, words }
 
 // The tables of this block start at 68 (strings), 124 (text), 176 (sprites), 224 (sounds),
 // 236 (animations), 260 (steps) and 308 (index), and it ends at 368. Its strings are a.ogg, a.png,
@@ -73,6 +73,28 @@ test "a bad header field is named" {
 
   // In 32-bit arithmetic, this many sprites would seem to take as much space as two do.
   expect changed(32, 0x2000_0002) == ("header.sprites.count", :overrun)
+}
+
+fn letters(four: [u8]) -> u32 { four.load_le32(0) }
+
+test "a bad string is named" {
+  expect changed(68, 128) == ("strings[0].text", :misplaced)
+  expect changed(76, 124) == ("strings[1].text", :misplaced)
+  expect changed(72, 0xffff_ffff) == ("strings[0].size", :overrun)
+  expect changed(120, 8) == ("strings[6].size", :overrun)
+  expect changed(88, 2) == ("strings[2].text", :unterminated)
+  expect changed(140, letters("bats")) == ("strings[2].text", :unterminated)
+  expect changed(148, letters("\0\0\0x")) == ("strings[3].text", :unterminated)
+  expect changed(140, letters("b\0t\0")) == ("strings[2].text", :bad_text)
+  expect changed(140, letters(['b', 0xc0, 0x80, 0])) == ("strings[2].text", :bad_text)
+  expect changed(140, letters("zoo\0")) == ("strings[3].text", :out_of_order)
+  expect changed(168, letters("thud")) == ("strings[6].text", :out_of_order)
+  expect changed(140, letters("cat\0")) is none
+}
+
+test "text that no string owns is refused" {
+  block = concat(["BAKT", words([1, 72, 68, 0, 68, 1]), words([72, 0]).repeat(5), words([0])])
+  expect verdict(block) == ("header.text.count", :left_over)
 }
 
 test "a refusal reads as a sentence" {
