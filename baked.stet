@@ -1,7 +1,13 @@
-// Bakes a game's assets into one block that can be read in place. FORMAT.md describes the block.
+// Bakes a game's assets into one block that can be read in place, and verifies blocks that come
+// from others. FORMAT.md describes the block.
 
 import ./src/assets { Asset, BadAssets }
+import ./src/bad_field { BadField }
 import ./src/baking
+import ./src/verifying
 
 // Bakes the assets, which may come in any order, into a block.
 export fn bake(assets: [Asset]) -> List<u8> fails BadAssets { baking.bake(assets) }
+
+// Approves a block, or fails with its first bad field. The block may hold any bytes at all.
+export fn verify(block: [u8]) fails BadField { verifying.verify(block) }

@@ -36,6 +36,12 @@ pub table Problem | explanation: Str {
   bad_text        | "isn't UTF-8, or has a zero byte"
   unterminated    | "isn't followed by zeros"
   out_of_order    | "doesn't sort after the one before it"
+  misaligned      | "isn't a multiple of 4"
+  outside_block   | "points outside the block"
+  wrong_target    | "doesn't point to a record of the right kind"
+  unknown_kind    | "isn't a kind of asset"
+  not_earlier     | "plays its own animation or a later one, which could contain it"
+  wrong_name      | "points to an asset that has another name"
   wrong_count     | "isn't the number of assets"
 }
 

@@ -3,13 +3,17 @@
 
 must not panic
 
-import ./bad_field { BadField, Holder, Row }
-import ./layout { Table }
+import ./bad_field { BadField, Field, Holder, Problem, Row, StepRow }
+import ./layout { Kind, Table }
 
 pub fn verify(block: [u8]) fails BadField {
   check_preamble(block)
   tables = read_tables(block)
   check_strings(block, tables)
+  check_names_and_files(block, tables, :sprites, tables.sprites, :image)
+  check_names_and_files(block, tables, :sounds, tables.sounds, :file)
+  check_animations(block, tables)
+  check_index(block, tables)
 }
 
 fn check_preamble(block: [u8]) fails BadField {
@@ -91,4 +95,99 @@ fn check_strings(block: [u8], tables: Tables) fails BadField {
   }
 
   if start != tables.text.end { fail BadField(:directory(:text), :count, :left_over) }
+}
+
+// Whether one of a table's records starts at this offset.
+inline fn Extent.has_record_at(self, offset: u32, table: Table) -> Bool {
+  @start <= offset < @end and (offset - @start) % table.record_size == 0
+}
+
+inline fn Tables.has_asset_at(self, offset: u32, kind: Kind) -> Bool {
+  match kind {
+    :sprite => @sprites.has_record_at(offset, :sprites)
+    :sound => @sounds.has_record_at(offset, :sounds)
+    :animation => @animations.has_record_at(offset, :animations)
+  }
+}
+
+// Explains an offset that doesn't lead to the record that it should.
+fn bad_link(block: [u8], offset: u32) -> Problem {
+  if offset % layout.word_size != 0 { return :misaligned }
+  if offset >= block.size { :outside_block } else { :wrong_target }
+}
+
+// Reads a field that has to be the offset of a string.
+inline fn read_string(block: [u8], tables: Tables, at: Int, holder: Holder, field: Field) -> u32
+    fails BadField {
+  offset = block.load_le32(at)
+  if not tables.strings.has_record_at(offset, :strings) {
+    fail BadField(holder, field, bad_link(block, offset))
+  }
+
+  offset
+}
+
+// Reads a `kind` and the `target` after it, which has to be the offset of an asset of that kind.
+inline fn read_target(block: [u8], tables: Tables, at: Int, holder: Holder) -> (Kind, u32)
+    fails BadField {
+  kind = Kind.all.get(block.load_le32(at)) else fail BadField(holder, :kind, :unknown_kind)
+  target = block.load_le32(at + 4)
+  if not tables.has_asset_at(target, kind) {
+    fail BadField(holder, :target, bad_link(block, target))
+  }
+
+  (kind, target)
+}
+
+// Checks the sprites or the sounds. Both begin with a name and a file, and have no other links.
+inline fn check_names_and_files(
+  block: [u8],
+  tables: Tables,
+  table: Table,
+  extent: Extent,
+  file: Field,
+) fails BadField {
+  for i in 0..extent.count {
+    at = extent.start + i * table.record_size
+    _ = read_string(block, tables, at, row(table, i), :name)
+    _ = read_string(block, tables, at + 4, row(table, i), file)
+  }
+}
+
+// No two animations share a step, so each step is read just once.
+fn check_animations(block: [u8], tables: Tables) fails BadField {
+  var start = tables.steps.start
+  for i in 0..tables.animations.count {
+    holder = row(:animations, i)
+    at = tables.animations.start + i * Table.animations.record_size
+    _ = read_string(block, tables, at, holder, :name)
+    if block.load_le32(at + 4) != start { fail BadField(holder, :steps, :misplaced) }
+    count = Int(block.load_le32(at + 8))
+    end = start + count * Table.steps.record_size
+    if end > tables.steps.end { fail BadField(holder, :step_count, :overrun) }
+
+    for j in 0..count {
+      step = Holder.step(StepRow { animation: i, position: j })
+      (kind, target) = read_target(block, tables, start + j * Table.steps.record_size, step)
+      if kind is :animation and target >= at { fail BadField(step, :target, :not_earlier) }
+    }
+
+    start = end
+  }
+
+  if start != tables.steps.end { fail BadField(:directory(:steps), :count, :left_over) }
+}
+
+// The strings are known to be sorted, so names can be compared by their offsets.
+fn check_index(block: [u8], tables: Tables) fails BadField {
+  var previous_name = u32(0)
+  for i in 0..tables.index.count {
+    holder = row(:index, i)
+    at = tables.index.start + i * Table.index.record_size
+    name = read_string(block, tables, at, holder, :name)
+    if i > 0 and name <= previous_name { fail BadField(holder, :name, :out_of_order) }
+    (_, target) = read_target(block, tables, at + 4, holder)
+    if block.load_le32(target) != name { fail BadField(holder, :target, :wrong_name) }
+    previous_name = name
+  }
 }

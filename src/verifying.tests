@@ -97,6 +97,55 @@ test "text that no string owns is refused" {
   expect verdict(block) == ("header.text.count", :left_over)
 }
 
+test "a bad link to a string is named" {
+  expect changed(176, 86) == ("sprites[0].name", :misaligned)
+  expect changed(204, 368) == ("sprites[1].image", :outside_block)
+  expect changed(204, 0xffff_fffc) == ("sprites[1].image", :outside_block)
+  expect changed(224, 0) == ("sounds[0].name", :wrong_target)
+  expect changed(228, 72) == ("sounds[0].file", :wrong_target)   // The middle of a string.
+  expect changed(228, 124) == ("sounds[0].file", :wrong_target)  // Just past the last one.
+  expect changed(248, 176) == ("animations[1].name", :wrong_target)
+  expect changed(228, 116) is none
+}
+
+test "each step belongs to exactly one animation" {
+  expect changed(252, 260) == ("animations[1].steps", :misplaced)
+  expect changed(244, 5) == ("animations[0].step_count", :overrun)
+  expect changed(256, 0x4000_0002) == ("animations[1].step_count", :overrun)
+  expect changed(256, 1) == ("header.steps.count", :left_over)
+}
+
+test "a step has to lead to a record of its kind" {
+  expect changed(272, 3) == ("animations[0].steps[1].kind", :unknown_kind)
+  expect changed(272, 0) == ("animations[0].steps[1].target", :wrong_target)
+  expect changed(264, 188) == ("animations[0].steps[0].target", :wrong_target)
+  expect changed(300, 260) == ("animations[1].steps[1].target", :wrong_target)
+}
+
+test "an animation that contains itself is refused" {
+  expect changed(300, 248) == ("animations[1].steps[1].target", :not_earlier)
+
+  // Here walk plays intro, which plays walk.
+  var block = sample()
+  block[260..268].copy_from(words([2, 248]))
+  expect verdict(block) == ("animations[0].steps[0].target", :not_earlier)
+}
+
+test "a bad index entry is named" {
+  expect changed(308, 85) == ("index[0].name", :misaligned)
+  expect changed(320, 84) == ("index[1].name", :out_of_order)
+  expect changed(324, 0x100) == ("index[1].kind", :unknown_kind)
+  expect changed(324, 1) == ("index[1].target", :wrong_target)
+  expect changed(328, 176) == ("index[1].target", :wrong_name)
+}
+
+test "of two bad fields, the first is named" {
+  var block = sample()
+  block.store_le32(360, 7)
+  block.store_le32(200, 7)
+  expect verdict(block) == ("sprites[1].name", :misaligned)
+}
+
 test "a refusal reads as a sentence" {
   expect verify("GIF89a") fails bad
     and "{bad}" == "header.magic doesn't mark this as a block of assets"
