@@ -1,0 +1,115 @@
+// Compares `bake` with what the README promises, on generated assets. Blocks are read here as a
+// game would read them, with FORMAT.md's numbers and none of the library's.
+
+import random
+import ../baked { bake, verify }
+import ../src/assets { Asset }
+import ../src/samples { animation, play }
+import ./drafts { Draft, mended, with_assets }
+
+fn word(block: [u8], at: Int) -> Int { block.load_le32(at) }
+
+fn string(block: [u8], field: Int) -> [u8] {
+  record = word(block, field)
+  block[word(block, record)..word(block, record) + word(block, record + 4)]
+}
+
+// Returns the offset of a name's index entry, by a binary search.
+fn find_entry(block: [u8], name: [u8]) -> Int? {
+  entries = List.filled_by(word(block, 64), i => word(block, 60) + 12 * i)
+  entry = try entries.get(entries.partition_point(at => string(block, at).less(name)))
+  if string(block, entry) == name { entry } else { none }
+}
+
+fn expect_stored(block: [u8], asset: Asset) {
+  entry = find_entry(block, asset.name) else panic("an asset isn't in the index")
+  at = word(block, entry + 8)
+  expect string(block, at) == asset.name
+  match asset.content {
+    :sprite(sprite) => {
+      expect word(block, entry + 4) == 0 and string(block, at + 4) == sprite.image
+      expect block[at + 8..at + 24].load_le32s(n => n)
+        == [sprite.x, sprite.y, sprite.width, sprite.height]
+    }
+    :sound(sound) => {
+      expect word(block, entry + 4) == 1 and string(block, at + 4) == sound.file
+      expect word(block, at + 8) == sound.volume
+    }
+    :animation(steps) => {
+      expect word(block, entry + 4) == 2 and word(block, at + 8) == steps.size
+      for i, step in steps {
+        stored = word(block, at + 4) + 12 * i
+        expect word(block, stored) == Int(step.kind) and word(block, stored + 8) == step.hold_ms
+        expect string(block, word(block, stored + 4)) == step.target
+      }
+    }
+  }
+}
+
+test "a baked block is approved, and holds just what went in" (drafts: List<Draft>) {
+  good = mended(drafts)
+  with_assets(good, assets => {
+    block = bake(assets)
+    expect verify(block) succeeds
+    for asset in assets { expect_stored(block, asset) }
+    expect word(block, 64) == assets.size
+
+    var used = Set.of(good.map(draft => draft.name))
+    used.extend(good.filter(draft => draft.kind != :animation).map(draft => draft.file))
+    expect word(block, 16) == used.size
+  })
+}
+
+// The block, or else the refusal's message.
+fn outcome(drafts: [Draft]) -> List<u8> {
+  var result = List<u8>()
+  with_assets(drafts, assets => {
+    result = bake(assets) catch problem { concat(["{problem}"]) }
+  })
+
+  result
+}
+
+test "the order changes neither a block nor a refusal" (drafts: List<Draft>, seed: Int) {
+  var rng = random.new(seed)
+  for original in [copy drafts, mended(drafts)] {
+    var shuffled = copy original
+    rng.shuffle(edit shuffled)
+    expect outcome(shuffled) == outcome(original)
+  }
+}
+
+// Whether `to` is played by `from`, within this many levels. Bit 4 * i + j says that i plays j.
+fn reaches(edges: Int, from: Int, to: Int, levels: Int) -> Bool {
+  levels > 0
+    and [0, 1, 2, 3].any(
+      next => plays(edges, from, next) and (next == to or reaches(edges, next, to, levels - 1))
+    )
+}
+
+fn plays(edges: Int, from: Int, to: Int) -> Bool { (edges >> (4 * from + to)) & 1 == 1 }
+
+test "of all the ways that four animations can play each other, just the cycles are refused" {
+  set_time_limit(120s)
+  names = ["0", "1", "2", "3"]
+  var baked_count = 0
+  for edges in 0..1 << 16 {
+    steps = List.filled_by(
+      4,
+      from => [0, 1, 2, 3].filter(to => plays(edges, from, to)).map(to => play(names[to])),
+    )
+
+    block = bake(List.filled_by(4, i => animation(names[i], steps[i]))) catch problem {
+      :contains_itself(step) = problem else panic("only a cycle can be wrong here")
+      culprit = step.animation.to_int() else panic("the names are numbers")
+      next = steps[culprit][step.step].target.to_int() else panic("the names are numbers")
+      expect next == culprit or reaches(edges, next, culprit, 4)
+      continue
+    }
+
+    expect verify(block) succeeds
+    baked_count += 1
+  }
+
+  expect baked_count == 543  // This is the number of acyclic graphs on four labeled nodes.
+}
