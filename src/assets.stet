@@ -60,15 +60,18 @@ pub type BadAssets =
   | too_large
 
 BadAssets is Shown {
-  fn text(self) -> Text {
-    match self {
-      :duplicate_name(name) => "two assets are named \"{name}\""
-      :bad_name(name) => "the name \"{name}\" isn't UTF-8, or has a zero byte"
-      :bad_file(name) => "the file of \"{name}\" isn't UTF-8, or has a zero byte"
-      :unknown_target(step) => "{step} names an asset that doesn't exist"
-      :wrong_kind(step) => "{step} names an asset of another kind"
-      :contains_itself(step) => "{step} makes that animation contain itself"
-      :too_large => "the block would take 4 GiB or more"
-    }
+  fn text(self) -> Text { @message() }
+}
+
+// Says what's wrong, in a sentence.
+export fn BadAssets.message(self) -> Text {
+  match self {
+    :duplicate_name(name) => "two assets are named \"{name}\""
+    :bad_name(name) => "the name \"{name}\" isn't UTF-8, or has a zero byte"
+    :bad_file(name) => "the file of \"{name}\" isn't UTF-8, or has a zero byte"
+    :unknown_target(step) => "{step} names an asset that doesn't exist"
+    :wrong_kind(step) => "{step} names an asset of another kind"
+    :contains_itself(step) => "{step} makes that animation contain itself"
+    :too_large => "the block would take 4 GiB or more"
   }
 }

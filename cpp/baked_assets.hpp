@@ -1,0 +1,97 @@
+// Collects assets, and bakes them into a block. Needs C++20.
+#pragma once
+
+#include <deque>
+#include <memory>
+#include <vector>
+
+#include "baked_table.hpp"
+
+namespace baked {
+
+// One step of an animation. It shows a sprite, starts a sound or plays another animation, and then
+// waits for hold_ms.
+struct NamedStep { Kind kind; std::string_view target; uint32_t hold_ms; };
+
+// Why some assets couldn't be baked.
+struct BadAssets { std::string message; };
+
+namespace detail {
+struct FreeHeap {
+  void operator()(baked_Heap* heap) const {
+    baked_free_heap(heap);
+    delete heap;
+  }
+};
+using Heap = std::unique_ptr<baked_Heap, FreeHeap>;
+}  // namespace detail
+
+// A baked block, which owns its bytes. They're aligned, so they can be read where they are.
+// (baked.h hides its types, and gcc warns of a class that holds one unless it states its visibility.)
+class [[gnu::visibility("default")]] Block {
+ public:
+  std::span<const std::byte> bytes() const { return bytes_; }
+
+ private:
+  friend class Assets;
+  Block(detail::Heap heap, baked_U8List list)
+      : heap_(std::move(heap)), bytes_(std::as_bytes(std::span(list.data, list.size))) {}
+
+  detail::Heap heap_;
+  std::span<const std::byte> bytes_;
+};
+
+// Assets that are waiting to be baked. They may be added in any order, and their texts are copied.
+class [[gnu::visibility("default")]] Assets {
+ public:
+  Assets() = default;
+  // There's no copy, since the records point into texts_ and steps_.
+  Assets(Assets&&) = default;
+  Assets& operator=(Assets&&) = default;
+
+  void add_sprite(std::string_view name, std::string_view image, uint32_t x, uint32_t y,
+                  uint32_t width, uint32_t height) {
+    baked_Sprite sprite{.image = keep(image), .x = x, .y = y, .width = width, .height = height};
+    assets_.push_back({keep(name), {.kind = baked_Content_sprite, .sprite = sprite}});
+  }
+
+  void add_sound(std::string_view name, std::string_view file, uint32_t volume) {
+    baked_Sound sound{.file = keep(file), .volume = volume};
+    assets_.push_back({keep(name), {.kind = baked_Content_sound, .sound = sound}});
+  }
+
+  void add_animation(std::string_view name, const std::vector<NamedStep>& steps) {
+    auto& kept = steps_.emplace_back();
+    for (const NamedStep& step : steps) {
+      kept.push_back({static_cast<baked_Kind>(step.kind), keep(step.target), step.hold_ms});
+    }
+
+    baked_StepSlice slice{kept.data(), kept.size()};
+    assets_.push_back({keep(name), {.kind = baked_Content_animation, .animation = slice}});
+  }
+
+  std::variant<Block, BadAssets> bake() const {
+    // With a heap of its own, a call that runs out of memory returns, and leaks nothing.
+    detail::Heap heap(new baked_Heap{});
+    baked_U8ListOrBadAssets result;
+    if (baked_try_bake(heap.get(), {assets_.data(), assets_.size()}, &result) != baked_RETURNED) {
+      return BadAssets{std::string("baking stopped: ") + baked_stopped()};
+    }
+
+    if (result.kind == baked_U8ListOrBadAssets_ok) return Block(std::move(heap), result.ok);
+    return BadAssets{detail::take(baked_BadAssets_message(&result.failed))};
+  }
+
+ private:
+  baked_Bytes keep(std::string_view text) {
+    const std::string& kept = texts_.emplace_back(text);
+    return {reinterpret_cast<const uint8_t*>(kept.data()), kept.size()};
+  }
+
+  // A deque's items stay where they are as it grows.
+  std::deque<std::string> texts_;
+  std::deque<std::vector<baked_Step>> steps_;
+  std::vector<baked_Asset> assets_;
+};
+
+}  // namespace baked

@@ -1,0 +1,142 @@
+// Verifies a block, and then reads it in place. FORMAT.md describes the records. Needs C++20.
+#pragma once
+
+#include <algorithm>
+#include <bit>
+#include <cstddef>
+#include <cstdint>
+#include <span>
+#include <string>
+#include <string_view>
+#include <variant>
+
+#include "baked.h"
+
+namespace baked {
+
+static_assert(std::endian::native == std::endian::little, "a block's numbers are little-endian");
+
+enum class Kind : uint32_t { sprite, sound, animation };
+
+// The offset of a T in its block. Pass it to the Table that it came from.
+template <class T> struct Offset { uint32_t bytes; };
+
+// These lie over memory that was filled as some other type, which is what may_alias allows.
+struct [[gnu::may_alias]] String { Offset<char> text; uint32_t size; };
+
+struct [[gnu::may_alias]] Sprite {
+  static constexpr Kind kind = Kind::sprite;
+  Offset<String> name, image;
+  uint32_t x, y, width, height;
+};
+
+struct [[gnu::may_alias]] Sound {
+  static constexpr Kind kind = Kind::sound;
+  Offset<String> name, file;
+  uint32_t volume;
+};
+
+struct [[gnu::may_alias]] Step { Kind kind; uint32_t target, hold_ms; };
+
+struct [[gnu::may_alias]] Animation {
+  static constexpr Kind kind = Kind::animation;
+  Offset<String> name;
+  Offset<Step> steps;
+  uint32_t step_count;
+};
+
+struct [[gnu::may_alias]] IndexEntry { Offset<String> name; Kind kind; uint32_t target; };
+
+template <class T> struct Extent { Offset<T> offset; uint32_t count; };
+
+struct [[gnu::may_alias]] Header {
+  uint32_t magic, version, size;
+  Extent<String> strings;
+  Extent<uint32_t> text;
+  Extent<Sprite> sprites;
+  Extent<Sound> sounds;
+  Extent<Animation> animations;
+  Extent<Step> steps;
+  Extent<IndexEntry> index;
+};
+
+static_assert(sizeof(Header) == 68 && sizeof(String) == 8 && sizeof(Sprite) == 24);
+static_assert(sizeof(Sound) == 12 && sizeof(Animation) == 12 && sizeof(Step) == 12);
+static_assert(sizeof(IndexEntry) == 12);
+
+// Why a block was refused. The path is like "animations[2].steps[0].target", and the message begins
+// with it.
+struct BadField { std::string path, message; };
+
+// An approved block, which only `verify` can make. It borrows the bytes, so keep those alive and
+// unchanged for as long as it's used.
+class Table {
+ public:
+  std::span<const Sprite> sprites() const { return rows(header().sprites); }
+  std::span<const Sound> sounds() const { return rows(header().sounds); }
+  // Each animation comes after all those that it plays.
+  std::span<const Animation> animations() const { return rows(header().animations); }
+  std::span<const IndexEntry> index() const { return rows(header().index); }
+
+  std::span<const Step> steps(const Animation& animation) const {
+    return {at(animation.steps), animation.step_count};
+  }
+
+  // A zero byte follows the text, so its data() is also a C string.
+  std::string_view text(Offset<String> string) const {
+    return {at(at(string)->text), at(string)->size};
+  }
+
+  // What a Step or an IndexEntry leads to, or null if that isn't a T.
+  template <class T, class Link> const T* target(const Link& link) const {
+    return link.kind == T::kind ? at(Offset<T>{link.target}) : nullptr;
+  }
+
+  // The Sprite, Sound or Animation that has this name, or null.
+  template <class T> const T* find(std::string_view name) const {
+    auto entries = index();
+    auto entry = std::partition_point(entries.begin(), entries.end(),
+                                      [&](const IndexEntry& e) { return text(e.name) < name; });
+    return entry != entries.end() && text(entry->name) == name ? target<T>(*entry) : nullptr;
+  }
+
+ private:
+  friend std::variant<Table, BadField> verify(std::span<const std::byte>);
+  explicit Table(const std::byte* base) : base_(base) {}
+
+  template <class T> const T* at(Offset<T> offset) const {
+    return reinterpret_cast<const T*>(base_ + offset.bytes);
+  }
+  template <class T> std::span<const T> rows(Extent<T> extent) const {
+    return {at(extent.offset), extent.count};
+  }
+  const Header& header() const { return *at(Offset<Header>{0}); }
+
+  const std::byte* base_;
+};
+
+namespace detail {
+// Copies a text that the library made, and frees it.
+inline std::string take(baked_Text text) {
+  std::string copy(text.data, text.size);
+  baked_drop_Text(&text);
+  return copy;
+}
+}  // namespace detail
+
+// Approves a block, or names its first bad field. The bytes have to be at a multiple of 4, as any
+// from `new` or malloc are. Read a player's file into memory of your own, and don't map it, or they
+// could change it after it's approved.
+inline std::variant<Table, BadField> verify(std::span<const std::byte> block) {
+  // The library can't see addresses, so this one check is made here.
+  if (reinterpret_cast<uintptr_t>(block.data()) % alignof(Header) != 0) {
+    return BadField{"address", "address of the block isn't a multiple of 4"};
+  }
+
+  auto verdict = baked_verify({reinterpret_cast<const uint8_t*>(block.data()), block.size()});
+  if (verdict.kind == baked_NothingOrBadField_ok) return Table(block.data());
+  return BadField{detail::take(baked_BadField_path(&verdict.failed)),
+                  detail::take(baked_BadField_message(&verdict.failed))};
+}
+
+}  // namespace baked
