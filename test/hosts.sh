@@ -33,3 +33,6 @@ test $status = 1
 diff - $out/refusal.txt <<END
 refused: animations[0].steps[0].target doesn't point to a record of the right kind
 END
+
+compile tests -O1 -g -fsanitize=address,undefined -fno-sanitize-recover=all
+$out/tests

@@ -1,0 +1,175 @@
+// Tests the library as a C++ game uses it. It's built with the address and undefined-behavior
+// sanitizers, so a misaligned or stray read of an approved block stops it.
+#include <cstdio>
+#include <cstdlib>
+#include <cstring>
+#include <random>
+#include <thread>
+
+#include "baked_assets.hpp"
+
+#define CHECK(condition) \
+  ((condition) ? void() : (std::fprintf(stderr, "line %d: %s\n", __LINE__, #condition), std::abort()))
+
+using namespace baked;
+using namespace std::literals;
+using Bytes = std::vector<std::byte>;
+
+static Assets sample() {
+  Assets assets;
+  assets.add_animation("intro", {{Kind::animation, "walk", 5}, {Kind::sprite, "é", 6}});
+  assets.add_sprite("hero", "sheet.png", 1, 2, 3, 4);
+  assets.add_sprite("é", "sheet.png", 5, 6, 7, 8);
+  assets.add_sound("thud", "thud.ogg", 80);
+  assets.add_animation("walk", {{Kind::sprite, "hero", 100}, {Kind::sound, "thud", 0}});
+  assets.add_animation("", {});
+  return assets;
+}
+
+static Bytes baked_bytes(const Assets& assets) {
+  Block block = std::get<Block>(assets.bake());
+  return {block.bytes().begin(), block.bytes().end()};
+}
+
+static std::string refusal(const Assets& assets) {
+  return std::get<BadAssets>(assets.bake()).message;
+}
+
+static void reads_a_baked_block_in_place() {
+  Block block = std::get<Block>(sample().bake());
+  Table table = std::get<Table>(verify(block.bytes()));
+  const Sprite* hero = table.find<Sprite>("hero");
+  CHECK(hero && hero->x == 1 && hero->y == 2 && hero->width == 3 && hero->height == 4);
+  CHECK(table.text(hero->image).data() == table.text(table.find<Sprite>("é")->image).data());
+  CHECK(table.find<Sound>("thud")->volume == 80);
+  CHECK(!table.find<Sound>("hero") && !table.find<Sprite>("her") && !table.find<Sprite>("\xff"));
+
+  auto steps = table.steps(*table.find<Animation>("intro"));
+  CHECK(steps.size() == 2 && steps[0].hold_ms == 5 && !table.target<Sprite>(steps[0]));
+  CHECK(table.target<Animation>(steps[0]) == table.find<Animation>("walk"));
+
+  Bytes empty = baked_bytes(Assets());
+  CHECK(!std::get<Table>(verify(empty)).find<Sprite>(""));
+}
+
+static void refuses_bad_assets() {
+  Assets cyclic = sample(), misnamed = sample(), misfiled = sample();
+  cyclic.add_animation("loop", {{Kind::sprite, "hero", 1}, {Kind::animation, "loop", 1}});
+  CHECK(refusal(cyclic) == "step 1 of \"loop\" makes that animation contain itself");
+  misnamed.add_sound("bad\xff", "x", 1);
+  CHECK(refusal(misnamed) == "the name \"bad\uFFFD\" isn't UTF-8, or has a zero byte");
+  misfiled.add_sound("beep", "x\0y"sv, 1);
+  CHECK(refusal(misfiled) == "the file of \"beep\" isn't UTF-8, or has a zero byte");
+}
+
+static void refuses_an_empty_or_misaligned_block() {
+  CHECK(std::get<BadField>(verify({})).path == "header.magic");
+  Bytes shifted = baked_bytes(sample());
+  shifted.insert(shifted.begin(), 2, std::byte{0});
+  CHECK(std::get<BadField>(verify(std::span(shifted).subspan(2))).path == "address");
+}
+
+template <class T> static bool is_one_of(std::span<const T> rows, const T* record) {
+  return std::any_of(rows.begin(), rows.end(), [&](const T& row) { return &row == record; });
+}
+
+// Touches all that a game could, with no checks of its own. A cycle would overflow the stack.
+static void read_text(const Table& table, Offset<String> string) {
+  CHECK(std::strlen(table.text(string).data()) == table.text(string).size());
+}
+
+static void read_steps(const Table& table, const Animation& animation) {
+  for (const Step& step : table.steps(animation)) {
+    auto* inner = table.target<Animation>(step);
+    CHECK(is_one_of(table.sprites(), table.target<Sprite>(step)) ||
+          is_one_of(table.sounds(), table.target<Sound>(step)) ||
+          is_one_of(table.animations(), inner));
+    if (inner) read_steps(table, *inner);
+  }
+}
+
+template <class T> static void find_each(const Table& table, std::span<const T> rows) {
+  for (const T& row : rows) {
+    read_text(table, row.name);
+    CHECK(table.find<T>(table.text(row.name)) == &row);
+  }
+}
+
+static void read_everything(const Table& table) {
+  find_each(table, table.sprites());
+  find_each(table, table.sounds());
+  find_each(table, table.animations());
+  for (const Sprite& sprite : table.sprites()) read_text(table, sprite.image);
+  for (const Sound& sound : table.sounds()) read_text(table, sound.file);
+  for (const Animation& animation : table.animations()) read_steps(table, animation);
+}
+
+static void whatever_is_approved_can_be_read(const Bytes& original, unsigned seed) {
+  std::mt19937 random(seed);
+  auto any_word = [&] { return random() % (original.size() / 4) * 4; };
+  int approved = 0;
+  for (int round = 0; round < 100'000; round++) {
+    Bytes block = original;
+    for (int edits = 1 + random() % 3; edits > 0; edits--) {
+      uint32_t value = random() % 2 ? any_word() : random() % 4;
+      if (random() % 2) std::memcpy(&value, &original[any_word()], 4);
+      std::memcpy(&block[any_word()], &value, 4);
+    }
+
+    auto verdict = verify(block);
+    if (auto* table = std::get_if<Table>(&verdict)) {
+      read_everything(*table);
+      approved += block != original;
+    }
+  }
+
+  CHECK(approved > 1000);
+}
+
+static void works_on_several_threads_at_once() {
+  const Assets assets = sample();
+  const Bytes original = baked_bytes(assets);
+  std::vector<std::jthread> threads;
+  for (unsigned seed = 0; seed < 4; seed++) {
+    threads.emplace_back([&, seed] {
+      for (int i = 0; i < 100; i++) CHECK(baked_bytes(assets) == original);
+      whatever_is_approved_can_be_read(original, seed);
+    });
+  }
+}
+
+// Set to a number of allocations, after which the library's next ones fail.
+static long allocations_left = -1;
+static bool has_memory() { return allocations_left < 0 || (allocations_left > 0 && allocations_left--); }
+static const baked_Allocator scarce_allocator{
+    .allocate = [](size_t size) { return has_memory() ? std::malloc(size) : nullptr; },
+    .allocate_zeros = [](size_t size) { return has_memory() ? std::calloc(1, size) : nullptr; },
+    .resize = [](void* old, size_t size) { return has_memory() ? std::realloc(old, size) : nullptr; },
+    .release = std::free,
+};
+
+static void baking_survives_running_out_of_memory() {
+  Assets assets = sample();
+  for (int i = 0; i < 5000; i++) assets.add_sound(std::to_string(i), "x.ogg", 1);
+  const Bytes expected = baked_bytes(assets);
+  for (long allowed = 0;; allowed++) {
+    allocations_left = allowed;
+    auto result = assets.bake();
+    allocations_left = -1;
+    if (auto* block = std::get_if<Block>(&result)) {
+      CHECK(allowed > 0 && std::ranges::equal(block->bytes(), expected));
+      return;
+    }
+
+    CHECK(std::get<BadAssets>(result).message == "baking stopped: Memory");
+  }
+}
+
+int main() {
+  baked_use_allocator(&scarce_allocator);
+  reads_a_baked_block_in_place();
+  refuses_bad_assets();
+  refuses_an_empty_or_misaligned_block();
+  works_on_several_threads_at_once();
+  baking_survives_running_out_of_memory();
+}
