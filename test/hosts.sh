@@ -36,3 +36,6 @@ END
 
 compile tests -O1 -g -fsanitize=address,undefined -fno-sanitize-recover=all
 $out/tests
+
+compile scale -O2
+$out/scale
