@@ -4,10 +4,18 @@
 import ./src/assets { Asset, BadAssets }
 import ./src/bad_field { BadField }
 import ./src/baking
+import ./src/format_rules
 import ./src/verifying
 
 // Bakes the assets, which may come in any order, into a block.
 export fn bake(assets: [Asset]) -> List<u8> fails BadAssets { baking.bake(assets) }
 
 // Approves a block, or fails with its first bad field. The block may hold any bytes at all.
-export fn verify(block: [u8]) fails BadField { verifying.verify(block) }
+export fn verify(block: [u8]) fails BadField {
+  claim succeeds == format_rules.is_well_formed(block)
+  claim never panics
+  claim terminates
+  claim never allocates
+
+  verifying.verify(block)
+}

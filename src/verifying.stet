@@ -4,20 +4,24 @@
 must not panic
 
 import ./bad_field { BadField, Field, Holder, Problem, Row, StepRow }
+import ./format_rules as rules
 import ./layout { Kind, Table }
 
 pub fn verify(block: [u8]) fails BadField {
+  claim succeeds == rules.is_well_formed(block)
+
   check_preamble(block)
   tables = read_tables(block)
   check_strings(block, tables)
-  check_names_and_files(block, tables, :sprites, tables.sprites, :image)
-  check_names_and_files(block, tables, :sounds, tables.sounds, :file)
+  check_sprites(block, tables)
+  check_sounds(block, tables)
   check_animations(block, tables)
   check_index(block, tables)
 }
 
 fn check_preamble(block: [u8]) fails BadField {
-  claim if succeeds { layout.header_size <= block.size }
+  claim succeeds == rules.has_good_preamble(block)
+  claim if succeeds { layout.header_size <= block.size <= 0xffff_ffff }
 
   magic = block.le32(0) else fail BadField(:header, :magic, :truncated)
   if magic != layout.magic { fail BadField(:header, :magic, :wrong_magic) }
@@ -43,8 +47,28 @@ data Tables {
   index: Extent,
 }
 
+spec fn Extent.describes(self, block: [u8], part: rules.Part) -> Bool {
+  @start == rules.start(block, part)
+    and @count == rules.count(block, part)
+    and @end == rules.end(block, part)
+    and @end <= block.size
+}
+
+// Whether these are the tables that the block's header gives.
+spec fn Tables.describe(self, block: [u8]) -> Bool {
+  @strings.describes(block, :strings)
+    and @text.describes(block, :text)
+    and @sprites.describes(block, :sprites)
+    and @sounds.describes(block, :sounds)
+    and @animations.describes(block, :animations)
+    and @steps.describes(block, :steps)
+    and @index.describes(block, :index)
+}
+
 fn read_tables(block: [u8]) -> Tables fails BadField {
   require layout.header_size <= block.size <= 0xffff_ffff
+  claim succeeds == rules.has_good_directory(block)
+  claim if succeeds { result.describe(block) }
 
   strings = read_extent(block, :strings, layout.header_size)
   text = read_extent(block, :text, strings.end)
@@ -75,8 +99,16 @@ fn row(table: Table, position: Size) -> Holder { :row(Row { table, position }) }
 
 // No two strings share any text, so a hostile block can't have the same bytes read over and over.
 fn check_strings(block: [u8], tables: Tables) fails BadField {
+  proved require tables.describe(block)
+  claim succeeds == rules.has_good_strings(block)
+
   var start = tables.text.start, previous = block[..0]
   for i in 0..tables.strings.count {
+    invariant start == rules.texts_end(block, i)
+    invariant tables.text.start <= start <= tables.text.end and (start - tables.text.start) % 4 == 0
+    invariant i == 0 or previous == rules.text_of(block, rules.row(block, :strings, i - 1))
+    invariant every k in 0..i { rules.is_good_string(block, k) }
+
     holder = row(:strings, i)
     at = tables.strings.start + i * Table.strings.record_size
     if block.load_le32(at) != start { fail BadField(holder, :text, :misplaced) }
@@ -139,25 +171,44 @@ inline fn read_target(block: [u8], tables: Tables, at: Int, holder: Holder) -> (
   (kind, target)
 }
 
-// Checks the sprites or the sounds. Both begin with a name and a file, and have no other links.
-inline fn check_names_and_files(
-  block: [u8],
-  tables: Tables,
-  table: Table,
-  extent: Extent,
-  file: Field,
-) fails BadField {
-  for i in 0..extent.count {
-    at = extent.start + i * table.record_size
-    _ = read_string(block, tables, at, row(table, i), :name)
-    _ = read_string(block, tables, at + 4, row(table, i), file)
+fn check_sprites(block: [u8], tables: Tables) fails BadField {
+  proved require tables.describe(block)
+  claim succeeds == rules.has_good_names_and_files(block, :sprites)
+
+  for i in 0..tables.sprites.count {
+    invariant every k in 0..i { rules.has_good_name_and_file(block, :sprites, k) }
+
+    at = tables.sprites.start + i * Table.sprites.record_size
+    _ = read_string(block, tables, at, row(:sprites, i), :name)
+    _ = read_string(block, tables, at + 4, row(:sprites, i), :image)
+  }
+}
+
+fn check_sounds(block: [u8], tables: Tables) fails BadField {
+  proved require tables.describe(block)
+  claim succeeds == rules.has_good_names_and_files(block, :sounds)
+
+  for i in 0..tables.sounds.count {
+    invariant every k in 0..i { rules.has_good_name_and_file(block, :sounds, k) }
+
+    at = tables.sounds.start + i * Table.sounds.record_size
+    _ = read_string(block, tables, at, row(:sounds, i), :name)
+    _ = read_string(block, tables, at + 4, row(:sounds, i), :file)
   }
 }
 
 // No two animations share a step, so each step is read just once.
 fn check_animations(block: [u8], tables: Tables) fails BadField {
+  proved require tables.describe(block)
+  claim succeeds == rules.has_good_animations(block)
+
   var start = tables.steps.start
   for i in 0..tables.animations.count {
+    invariant start == rules.steps_end(block, i)
+    invariant tables.steps.start <= start <= tables.steps.end
+      and (start - tables.steps.start) % 12 == 0
+    invariant every k in 0..i { rules.is_good_animation(block, k) }
+
     holder = row(:animations, i)
     at = tables.animations.start + i * Table.animations.record_size
     _ = read_string(block, tables, at, holder, :name)
@@ -167,6 +218,8 @@ fn check_animations(block: [u8], tables: Tables) fails BadField {
     if end > tables.steps.end { fail BadField(holder, :step_count, :overrun) }
 
     for j in 0..count {
+      invariant every k in 0..j { rules.is_good_step(block, at, k) }
+
       step = Holder.step(StepRow { animation: i, position: j })
       (kind, target) = read_target(block, tables, start + j * Table.steps.record_size, step)
       if kind is :animation and target >= at { fail BadField(step, :target, :not_earlier) }
@@ -180,8 +233,17 @@ fn check_animations(block: [u8], tables: Tables) fails BadField {
 
 // The strings are known to be sorted, so names can be compared by their offsets.
 fn check_index(block: [u8], tables: Tables) fails BadField {
+  proved require tables.describe(block)
+  claim succeeds == rules.has_good_index(block)
+
   var previous_name = u32(0)
   for i in 0..tables.index.count {
+    invariant i == 0 or previous_name == rules.word(block, rules.row(block, :index, i - 1))
+    invariant every k in 0..i { rules.is_good_entry(block, k) }
+
+    // A failure below has to show that this very entry is bad.
+    prove if rules.has_good_index(block) { rules.is_good_entry(block, i) }
+
     holder = row(:index, i)
     at = tables.index.start + i * Table.index.record_size
     name = read_string(block, tables, at, holder, :name)
