@@ -1,0 +1,172 @@
+// What a game can rely on in an approved block. These laws are worded by what a reader does, and
+// not by what the verifier tests, so they'd catch a check that both it and the format left out.
+
+import ./baked { verify }
+import ./src/format_rules as rules { Part, bytes_for, count, is_record, row, text_of, word }
+
+// An offset that a reader holds, and the kind of record that it takes to be there.
+pub spec data Pointer { part: Part, offset: Int }
+
+// Whether a reader gets this pointer by indexing one of the header's tables.
+pub spec fn is_listed(block: [u8], pointer: Pointer, i: Int) -> Bool {
+  0 <= i < count(block, pointer.part) and pointer.offset == row(block, pointer.part, i)
+}
+
+// Whether a reader gets `to` by following a field of the record at `from`. If that field is an
+// array, it takes item i. A string's array of text runs up to the word that has its closing zero.
+pub spec fn leads_to(block: [u8], from: Pointer, i: Int, to: Pointer) -> Bool {
+  first = word(block, from.offset)
+  second = word(block, from.offset + 4)
+  third = word(block, from.offset + 8)
+  is_name = to.part is :strings and to.offset == first
+  match from.part {
+    :text => false
+    :strings => to.part is :text and 0 <= 4 * i <= second and to.offset == first + 4 * i
+    :sprites | :sounds => is_name or (to.part is :strings and to.offset == second)
+    :animations =>
+      is_name or (to.part is :steps and 0 <= i < third and to.offset == second + 12 * i)
+    :steps => to.part == part_for_kind(first) and to.offset == second
+    :index => is_name or (to.part == part_for_kind(second) and to.offset == third)
+  }
+}
+
+pub spec fn part_for_kind(kind: Int) -> Part {
+  if kind == 0 { :sprites } else if kind == 1 { :sounds } else { :animations }
+}
+
+pub spec fn is_safe(block: [u8], pointer: Pointer) -> Bool {
+  pointer.offset % 4 == 0
+    and 68 <= pointer.offset
+    and pointer.offset + bytes_for(pointer.part, 1) <= block.size
+    and is_record(block, pointer.part, pointer.offset)
+}
+
+// Every offset that a reader can reach from the header is aligned, and has a whole record of the
+// right kind inside the block. `items` has the array index that was used to get each pointer.
+pub proof fn reachable_offsets_are_safe(block: [u8], path: [Pointer], items: [Int]) {
+  require verify(block) succeeds
+  require path.size == items.size, path.size > 0, is_listed(block, path[0], items[0])
+  require every n in 1..path.size { leads_to(block, path[n - 1], items[n], path[n]) }
+  claim is_safe(block, path[path.size - 1])
+  decreases path.size
+
+  last = path.size - 1
+  if last > 0 {
+    reachable_offsets_are_safe(block, path[..last], items[..last])
+    links_lead_to_records(block, path[last - 1], items[last], path[last])
+  }
+
+  records_are_safe(block, path[last])
+}
+
+// No byte belongs to two records, so one kind can never be read as another.
+pub proof fn records_do_not_overlap(block: [u8], a: Pointer, b: Pointer) {
+  require verify(block) succeeds
+  require is_safe(block, a), is_safe(block, b), a != b
+  claim a.offset + bytes_for(a.part, 1) <= b.offset or b.offset + bytes_for(b.part, 1) <= a.offset
+
+  prove rules.has_good_preamble(block) and rules.has_good_directory(block)
+
+  record_is_in_its_table(block, a)
+  record_is_in_its_table(block, b)
+  if a.part == b.part {
+    rows_do_not_overlap(block, a.part, a.offset, b.offset)
+  } else {
+    tables_do_not_overlap(block, a.part, b.part)
+  }
+}
+
+// No animation contains itself. Each animation in `chain` plays the next one, in the step that
+// `steps` gives.
+pub proof fn no_animation_contains_itself(block: [u8], chain: [Int], steps: [Int]) {
+  require verify(block) succeeds
+  require chain.size == steps.size + 1, steps.size > 0, is_record(block, :animations, chain[0])
+  require every n in 0..steps.size { plays(block, chain[n], steps[n], chain[n + 1]) }
+  claim chain[steps.size] != chain[0]
+
+  chains_go_backward(block, chain, steps, steps.size)
+}
+
+pub spec fn plays(block: [u8], outer: Int, i: Int, inner: Int) -> Bool {
+  step = word(block, outer + 4) + 12 * i
+  0 <= i < word(block, outer + 8)
+    and part_for_kind(word(block, step)) is :animations
+    and word(block, step + 4) == inner
+}
+
+proof fn chains_go_backward(block: [u8], chain: [Int], steps: [Int], length: Int) {
+  require rules.is_well_formed(block)
+  require chain.size == steps.size + 1, 0 <= length <= steps.size
+  require is_record(block, :animations, chain[0])
+  require every n in 0..steps.size { plays(block, chain[n], steps[n], chain[n + 1]) }
+  claim is_record(block, :animations, chain[length]) and chain[length] <= chain[0] - length
+  decreases length
+
+  if length > 0 {
+    chains_go_backward(block, chain, steps, length - 1)
+    outer = chain[length - 1]
+    prove plays(block, outer, steps[length - 1], chain[length])
+    prove rules.is_good_animation(block, (outer - rules.start(block, :animations)) / 12)
+    prove rules.is_good_step(block, outer, steps[length - 1])
+  }
+}
+
+proof fn records_are_safe(block: [u8], pointer: Pointer) {
+  require rules.has_good_preamble(block), rules.has_good_directory(block)
+  require is_record(block, pointer.part, pointer.offset)
+  claim is_safe(block, pointer) by { cases pointer.part }
+}
+
+proof fn record_is_in_its_table(block: [u8], pointer: Pointer) {
+  require is_record(block, pointer.part, pointer.offset)
+  claim rules.start(block, pointer.part) <= pointer.offset
+  claim pointer.offset + bytes_for(pointer.part, 1) <= rules.end(block, pointer.part)
+}
+
+proof fn rows_do_not_overlap(block: [u8], part: Part, a: Int, b: Int) {
+  require is_record(block, part, a), is_record(block, part, b), a != b
+  claim a + bytes_for(part, 1) <= b or b + bytes_for(part, 1) <= a by { cases part }
+}
+
+proof fn tables_do_not_overlap(block: [u8], a: Part, b: Part) {
+  require rules.has_good_preamble(block), rules.has_good_directory(block), a != b
+  claim rules.end(block, a) <= rules.start(block, b) or rules.end(block, b) <= rules.start(block, a)
+}
+
+proof fn links_lead_to_records(block: [u8], from: Pointer, i: Int, to: Pointer) {
+  require rules.is_well_formed(block), is_record(block, from.part, from.offset)
+  require leads_to(block, from, i, to)
+  claim is_record(block, to.part, to.offset)
+
+  distance = from.offset - rules.start(block, from.part)
+  match from.part {
+    :text => {}
+    :strings => { prove rules.is_good_string(block, distance / 8) }
+    :sprites => {
+      prove rules.has_good_name_and_file(block, :sprites, distance / 24)
+    }
+    :sounds => {
+      prove rules.has_good_name_and_file(block, :sounds, distance / 12)
+    }
+    :animations => { prove rules.is_good_animation(block, distance / 12) }
+    :steps => steps_are_owned(block, from.offset, count(block, :animations))
+    :index => { prove rules.is_good_entry(block, distance / 12) }
+  }
+}
+
+// A step that lies among those of the first n animations was checked with one of them.
+proof fn steps_are_owned(block: [u8], step: Int, n: Int) {
+  require rules.has_good_animations(block), 0 <= n <= count(block, :animations)
+  require is_record(block, :steps, step), step < rules.steps_end(block, n)
+  claim rules.links_to_asset(block, step)
+  decreases n
+
+  prove n > 0 and rules.is_good_animation(block, n - 1)
+
+  first = rules.steps_end(block, n - 1)
+  if step < first {
+    steps_are_owned(block, step, n - 1)
+  } else {
+    prove rules.is_good_step(block, row(block, :animations, n - 1), (step - first) / 12)
+  }
+}
