@@ -170,3 +170,124 @@ proof fn steps_are_owned(block: [u8], step: Int, n: Int) {
     prove rules.is_good_step(block, row(block, :animations, n - 1), (step - first) / 12)
   }
 }
+
+// The name in entry i of the index.
+pub spec fn indexed_name(block: [u8], i: Int) -> [u8] {
+  text_of(block, word(block, row(block, :index, i)))
+}
+
+// The index is in strictly rising order of its names' bytes, as a binary search needs.
+pub proof fn index_is_sorted(block: [u8], i: Int, j: Int) {
+  require verify(block) succeeds
+  require 0 <= i < j < count(block, :index)
+  claim indexed_name(block, i).less(indexed_name(block, j))
+
+  name_offsets_rise(block, i, j)
+  prove rules.is_good_entry(block, i) and rules.is_good_entry(block, j)
+  first = (word(block, row(block, :index, i)) - 68) / 8
+  second = (word(block, row(block, :index, j)) - 68) / 8
+  prove row(block, :strings, first) == word(block, row(block, :index, i))
+  prove row(block, :strings, second) == word(block, row(block, :index, j))
+  strings_rise(block, first, second)
+}
+
+// Every sprite, sound and animation is in the index, under its own name.
+pub proof fn index_has_every_asset(block: [u8], asset: Int) {
+  require verify(block) succeeds
+  require is_asset(block, asset)
+  claim any i in 0..count(block, :index) {
+    indexed_asset(block, i) == asset
+      and indexed_name(block, i) == text_of(block, word(block, asset))
+  }
+
+  // There are as many entries as assets, and no two entries lead to the same one.
+  prove rules.has_good_preamble(block) and rules.has_good_directory(block)
+
+  total = count(block, :index)
+  entries = range_list(0, total)
+  prove every i in 0..total { 0 <= indexed_number(block, i) < total } by {
+    entry_has_asset(block, i)
+  }
+
+  prove every j in 0..total {
+    every i in 0..j { indexed_number(block, i) != indexed_number(block, j) }
+  } by {
+    entries_differ(block, i, j)
+  }
+
+  pigeonhole_in_range(entries, i => indexed_number(block, i), 0, total)
+  numbers_differ(block, asset, asset)
+  number = asset_number(block, asset)
+  prove any i in entries { indexed_number(block, i) == number }
+  if entries.first_where(i => indexed_number(block, i) == number) is some(found) {
+    entry_has_asset(block, found)
+    numbers_differ(block, asset, indexed_asset(block, found))
+    prove indexed_asset(block, found) == asset
+  }
+}
+
+pub spec fn is_asset(block: [u8], offset: Int) -> Bool {
+  is_record(block, :sprites, offset)
+    or is_record(block, :sounds, offset)
+    or is_record(block, :animations, offset)
+}
+
+pub spec fn indexed_asset(block: [u8], i: Int) -> Int { word(block, row(block, :index, i) + 8) }
+
+// Counts the assets from 0, in the order that they're stored.
+spec fn asset_number(block: [u8], asset: Int) -> Int {
+  opaque
+  sounds = rules.start(block, :sounds)
+  if asset < sounds { return (asset - rules.start(block, :sprites)) / 24 }
+  count(block, :sprites) + (asset - sounds) / 12
+}
+
+spec fn indexed_number(block: [u8], i: Int) -> Int { asset_number(block, indexed_asset(block, i)) }
+
+proof fn numbers_differ(block: [u8], a: Int, b: Int) {
+  require rules.has_good_preamble(block), rules.has_good_directory(block)
+  require is_asset(block, a), is_asset(block, b)
+  claim 0 <= asset_number(block, a) < count(block, :index)
+  claim (asset_number(block, a) == asset_number(block, b)) == (a == b)
+}
+
+proof fn entry_has_asset(block: [u8], i: Int) {
+  require rules.is_well_formed(block), 0 <= i < count(block, :index)
+  claim is_asset(block, indexed_asset(block, i))
+  claim word(block, indexed_asset(block, i)) == word(block, row(block, :index, i))
+  claim 0 <= indexed_number(block, i) < count(block, :index)
+
+  prove rules.is_good_entry(block, i)
+
+  numbers_differ(block, indexed_asset(block, i), indexed_asset(block, i))
+}
+
+proof fn entries_differ(block: [u8], i: Int, j: Int) {
+  require rules.is_well_formed(block), 0 <= i < j < count(block, :index)
+  claim indexed_number(block, i) != indexed_number(block, j)
+
+  entry_has_asset(block, i)
+  entry_has_asset(block, j)
+  name_offsets_rise(block, i, j)
+  numbers_differ(block, indexed_asset(block, i), indexed_asset(block, j))
+}
+
+proof fn name_offsets_rise(block: [u8], i: Int, j: Int) {
+  require rules.has_good_index(block), 0 <= i < j < count(block, :index)
+  claim word(block, row(block, :index, i)) < word(block, row(block, :index, j))
+  decreases j
+
+  prove rules.is_good_entry(block, j)
+
+  if i < j - 1 { name_offsets_rise(block, i, j - 1) }
+}
+
+proof fn strings_rise(block: [u8], i: Int, j: Int) {
+  require rules.has_good_strings(block), 0 <= i < j < count(block, :strings)
+  claim text_of(block, row(block, :strings, i)).less(text_of(block, row(block, :strings, j)))
+  decreases j
+
+  prove rules.is_good_string(block, j)
+
+  if i < j - 1 { strings_rise(block, i, j - 1) }
+}
