@@ -5,15 +5,42 @@ import ./layout { Table }
 import ./nesting
 import ./strings { Strings }
 
-pub fn bake(assets: [Asset]) -> List<u8> fails BadAssets {
-  // Nothing after this line sees the caller's order.
+pub fn bake(assets: [Asset]) -> List<u8> fails BadAssets { lay_out(in_name_order(assets)) }
+
+// No two names tie, so the result holds no trace of the caller's order.
+fn in_name_order(assets: [Asset]) -> List<Asset> fails BadAssets {
+  claim succeeds == assets.all_distinct(asset => asset.name)
+  claim if succeeds { is_permutation(result, assets) }
+  claim if succeeds { result.strictly_sorted((a, b) => a.name < b.name) }
+
   sorted = assets.sorted_by(asset => asset.name)
+  proof permutation_distinct(sorted, assets, asset => asset.name)
   for i in 1..sorted.size {
     name = sorted[i].name
     if name == sorted[i - 1].name { fail :duplicate_name(name.utf8_lossy()) }
   }
 
-  lay_out(sorted)
+  sorted
+}
+
+// Assets that bake in one order aren't refused in another, and give identical bytes.
+pub proof fn order_is_ignored(a: [Asset], b: [Asset]) {
+  require is_permutation(a, b)
+  claim if bake(a) returns first {
+    if bake(b) returns second { first == second }
+  }
+
+  claim if bake(a) returns _ { not (bake(b) fails _) }
+
+  permutation_distinct(a, b, asset => asset.name)
+  if in_name_order(a) returns first {
+    if in_name_order(b) returns second {
+      permutation_transitive(first, a, b)
+      permutation_transitive(first, b, second)
+      permutation_sorted(first, second, (x, y) => x.name < y.name)
+      prove identical(first, second)
+    }
+  }
 }
 
 // The assets have to be in strictly rising order of their names.
