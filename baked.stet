@@ -8,7 +8,11 @@ import ./src/format_rules
 import ./src/verifying
 
 // Bakes the assets, which may come in any order, into a block.
-export fn bake(assets: [Asset]) -> List<u8> fails BadAssets { baking.bake(assets) }
+export fn bake(assets: [Asset]) -> List<u8> fails BadAssets {
+  claim if succeeds { format_rules.is_well_formed(result) }
+
+  baking.bake(assets)
+}
 
 // Approves a block, or fails with its first bad field. The block may hold any bytes at all.
 export fn verify(block: [u8]) fails BadField {

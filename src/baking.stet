@@ -1,9 +1,11 @@
 // Lays assets out as a block.
 
 import ./assets { Asset, BadAssets }
+import ./format_rules
 import ./layout { Table }
 import ./nesting
 import ./strings { Strings }
+import ./verifying
 
 pub fn bake(assets: [Asset]) -> List<u8> fails BadAssets { lay_out(in_name_order(assets)) }
 
@@ -45,6 +47,8 @@ pub proof fn order_is_ignored(a: [Asset], b: [Asset]) {
 
 // The assets have to be in strictly rising order of their names.
 fn lay_out(assets: [Asset]) -> List<u8> fails BadAssets {
+  claim if succeeds { format_rules.is_well_formed(result) }
+
   strings = Strings.of(assets)
   directory = Directory.of(record_counts(assets, strings))
   targets = nesting.find_targets(assets, strings)
@@ -61,6 +65,9 @@ fn lay_out(assets: [Asset]) -> List<u8> fails BadAssets {
   put_animations(edit block, plan, assets)
   put_steps(edit block, plan, assets)
   put_index(edit block, plan, assets)
+
+  // This adds a few percent to the time, and means that a slip above can't ship a bad block.
+  verifying.verify(block) catch bad { panic("baking made a block whose {bad}") }
   block
 }
 
