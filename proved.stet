@@ -105,7 +105,6 @@ proof fn chains_go_backward(block: [u8], chain: [Int], steps: [Int], length: Int
   if length > 0 {
     chains_go_backward(block, chain, steps, length - 1)
     outer = chain[length - 1]
-    prove plays(block, outer, steps[length - 1], chain[length])
     prove rules.is_good_animation(block, (outer - rules.start(block, :animations)) / 12)
     prove rules.is_good_step(block, outer, steps[length - 1])
   }
@@ -125,7 +124,7 @@ proof fn record_is_in_its_table(block: [u8], pointer: Pointer) {
 
 proof fn rows_do_not_overlap(block: [u8], part: Part, a: Int, b: Int) {
   require is_record(block, part, a), is_record(block, part, b), a != b
-  claim a + bytes_for(part, 1) <= b or b + bytes_for(part, 1) <= a by { cases part }
+  claim a + bytes_for(part, 1) <= b or b + bytes_for(part, 1) <= a
 }
 
 proof fn tables_do_not_overlap(block: [u8], a: Part, b: Part) {
@@ -161,14 +160,8 @@ proof fn steps_are_owned(block: [u8], step: Int, n: Int) {
   claim rules.links_to_asset(block, step)
   decreases n
 
-  prove n > 0 and rules.is_good_animation(block, n - 1)
-
   first = rules.steps_end(block, n - 1)
-  if step < first {
-    steps_are_owned(block, step, n - 1)
-  } else {
-    prove rules.is_good_step(block, row(block, :animations, n - 1), (step - first) / 12)
-  }
+  if step < first { steps_are_owned(block, step, n - 1) }
 }
 
 // The name in entry i of the index.
@@ -183,11 +176,8 @@ pub proof fn index_is_sorted(block: [u8], i: Int, j: Int) {
   claim indexed_name(block, i).less(indexed_name(block, j))
 
   name_offsets_rise(block, i, j)
-  prove rules.is_good_entry(block, i) and rules.is_good_entry(block, j)
   first = (word(block, row(block, :index, i)) - 68) / 8
   second = (word(block, row(block, :index, j)) - 68) / 8
-  prove row(block, :strings, first) == word(block, row(block, :index, i))
-  prove row(block, :strings, second) == word(block, row(block, :index, j))
   strings_rise(block, first, second)
 }
 
@@ -205,9 +195,7 @@ pub proof fn index_has_every_asset(block: [u8], asset: Int) {
 
   total = count(block, :index)
   entries = range_list(0, total)
-  prove every i in 0..total { 0 <= indexed_number(block, i) < total } by {
-    entry_has_asset(block, i)
-  }
+  prove every i in 0..total { 0 <= indexed_number(block, i) < total }
 
   prove every j in 0..total {
     every i in 0..j { indexed_number(block, i) != indexed_number(block, j) }
@@ -218,11 +206,8 @@ pub proof fn index_has_every_asset(block: [u8], asset: Int) {
   pigeonhole_in_range(entries, i => indexed_number(block, i), 0, total)
   numbers_differ(block, asset, asset)
   number = asset_number(block, asset)
-  prove any i in entries { indexed_number(block, i) == number }
   if entries.first_where(i => indexed_number(block, i) == number) is some(found) {
     entry_has_asset(block, found)
-    numbers_differ(block, asset, indexed_asset(block, found))
-    prove indexed_asset(block, found) == asset
   }
 }
 
@@ -256,16 +241,13 @@ proof fn entry_has_asset(block: [u8], i: Int) {
   claim is_asset(block, indexed_asset(block, i))
   claim word(block, indexed_asset(block, i)) == word(block, row(block, :index, i))
   claim 0 <= indexed_number(block, i) < count(block, :index)
-
-  prove rules.is_good_entry(block, i)
-
-  numbers_differ(block, indexed_asset(block, i), indexed_asset(block, i))
 }
 
 proof fn entries_differ(block: [u8], i: Int, j: Int) {
   require rules.is_well_formed(block), 0 <= i < j < count(block, :index)
   claim indexed_number(block, i) != indexed_number(block, j)
 
+  // Each entry has its asset's name, and their names differ.
   entry_has_asset(block, i)
   entry_has_asset(block, j)
   name_offsets_rise(block, i, j)
@@ -277,8 +259,6 @@ proof fn name_offsets_rise(block: [u8], i: Int, j: Int) {
   claim word(block, row(block, :index, i)) < word(block, row(block, :index, j))
   decreases j
 
-  prove rules.is_good_entry(block, j)
-
   if i < j - 1 { name_offsets_rise(block, i, j - 1) }
 }
 
@@ -286,8 +266,6 @@ proof fn strings_rise(block: [u8], i: Int, j: Int) {
   require rules.has_good_strings(block), 0 <= i < j < count(block, :strings)
   claim text_of(block, row(block, :strings, i)).less(text_of(block, row(block, :strings, j)))
   decreases j
-
-  prove rules.is_good_string(block, j)
 
   if i < j - 1 { strings_rise(block, i, j - 1) }
 }

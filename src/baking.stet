@@ -37,10 +37,7 @@ pub proof fn order_is_ignored(a: [Asset], b: [Asset]) {
   permutation_distinct(a, b, asset => asset.name)
   if in_name_order(a) returns first {
     if in_name_order(b) returns second {
-      permutation_transitive(first, a, b)
-      permutation_transitive(first, b, second)
       permutation_sorted(first, second, (x, y) => x.name < y.name)
-      prove identical(first, second)
     }
   }
 }

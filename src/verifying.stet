@@ -207,6 +207,8 @@ fn check_animations(block: [u8], tables: Tables) fails BadField {
     invariant start == rules.steps_end(block, i)
     invariant tables.steps.start <= start <= tables.steps.end
       and (start - tables.steps.start) % 12 == 0
+
+    // The animations so far are good, with all of their steps.
     invariant every k in 0..i { rules.is_good_animation(block, k) }
 
     holder = row(:animations, i)
@@ -239,6 +241,8 @@ fn check_index(block: [u8], tables: Tables) fails BadField {
   var previous_name = u32(0)
   for i in 0..tables.index.count {
     invariant i == 0 or previous_name == rules.word(block, rules.row(block, :index, i - 1))
+
+    // The entries so far are good.
     invariant every k in 0..i { rules.is_good_entry(block, k) }
 
     // A failure below has to show that this very entry is bad.
