@@ -1,2 +1,74 @@
 # baked
-Bakes a game's sprites, sounds and animations into one block that C++ reads in place, and verifies untrusted blocks before the game touches them.
+Bakes a game's sprites, sounds and animations into one block that C++ reads in place, and verifies untrusted blocks before the game touches them. A block has shared strings and a sorted name index, and FORMAT.md gives its layout.
+
+```cpp
+#include <iostream>
+#include "baked_assets.hpp"  // A game that only loads needs just baked_table.hpp.
+
+int main() {
+  baked::Assets assets;
+  assets.add_sprite("hero", "sheet.png", 0, 0, 16, 24);
+  assets.add_animation("idle", {{baked::Kind::sprite, "hero", 500}});
+  auto result = assets.bake();
+  if (auto* bad = std::get_if<baked::BadAssets>(&result)) {
+    std::cerr << bad->message << "\n";
+    return 1;
+  }
+
+  // These could as well be the bytes of a player's file.
+  auto verdict = baked::verify(std::get<baked::Block>(result).bytes());
+  if (auto* bad = std::get_if<baked::BadField>(&verdict)) {
+    std::cerr << bad->message << "\n";  // Such as "sprites[3].image points outside the block".
+    return 1;
+  }
+
+  const auto& table = std::get<baked::Table>(verdict);
+  if (auto* hero = table.find<baked::Sprite>("hero")) std::cout << table.text(hero->image) << "\n";
+}
+```
+
+## Building
+This builds the library and cpp/demo.cpp, which bakes a file, loads it and plays an animation. Put your own program in the demo's place.
+
+    stet release baked.stet --lib c -o dist/c
+    cc -O2 -c dist/c/baked_rt.c -o dist/c/rt.o
+    cc -O2 -c dist/c/baked_try.c -o dist/c/try.o
+    ar rs dist/c/libbaked.a dist/c/rt.o dist/c/try.o
+    c++ -std=c++20 -O2 -Icpp -Idist/c cpp/demo.cpp dist/c/libbaked.a -pthread -o dist/demo
+    dist/demo bake dist/sample.bin
+    dist/demo play dist/sample.bin walk
+
+The two headers in cpp/ wrap `baked_bake` and `baked_verify`, from the generated baked.h. Both calls may run on any thread, and keep no state.
+
+## What the game still has to do
+- Keep the bytes alive and unchanged while it uses a `Table`. So read a player's file into memory, and don't map it.
+- Distrust what the records say. A file may be `../../secret`, and a rectangle may lie outside its image.
+- Play animations with a stack of its own, and only so many steps in a frame. They always end, but may be nested a million deep, or be very long. Each comes after those that it plays, so one loop over `animations()` can work out depths or lengths, if the game wants a limit.
+
+## What's proved
+For any bytes at all:
+- `verify` approves exactly the blocks that follow FORMAT.md, as src/format_rules.stet states it. It always ends, never panics and never allocates.
+- In an approved block, every offset that can be followed from the header is a multiple of 4, and leads to a whole record of the right kind inside the block. No two records overlap. (An empty list's offset leads to nothing, and may be the block's end.)
+- No animation in an approved block contains itself, directly or through others.
+- An approved block's index is in strictly rising order of names, and has every asset under its own name.
+
+For any assets:
+- If they bake in one order, no other order is refused or gives different bytes.
+
+The laws about approved blocks are in proved.stet.
+
+## What's checked at run time
+`bake` verifies each block before it returns it. Its indexes and sums are checked as it runs too. If one of those checks fails, or memory runs out, the C++ `bake` returns an error. The C++ `verify` also checks that the block's address is aligned.
+
+## What's only tested
+- That a refusal's path is the *first* bad field. It's compared with a plain verifier, on every flipped bit of a sample, on every offset in each of its words, and on generated damage.
+- That a baked block holds just what went in, and that `bake` refuses just what it should, including on every graph of four animations.
+- The C++ headers. They read thousands of damaged but approved blocks under the address and undefined-behavior sanitizers.
+- That verifying takes time in proportion to a block's size. cpp/scale.cpp measured these, on one core:
+
+| Assets | Block | Bake | Verify |
+|-|-:|-:|-:|
+| 10,000 | 0.8 MB | 6 ms | 0.3 ms |
+| 1,000,000 | 86 MB | 1.1 s | 26 ms |
+| 1,000,000 animations, each inside the last | 72 MB | 0.9 s | 25 ms |
+| The largest block, of 358 million steps | 4.3 GB | 14 s | 1.4 s |
