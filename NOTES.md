@@ -21,6 +21,7 @@ SPEC.md is a brief, so these were decided without the owner.
 - Names are compared and sorted by their bytes, so "Hero" and "hero" are two names.
 - A name or a file may be empty, and so may an animation or a whole block.
 - Two assets with one name are refused even if they're otherwise the same.
+- The C++ `bake` refuses a step whose `Kind` isn't one of the three, and names that step.
 - If several assets are wrong, which one `bake` reports doesn't depend on their order.
 - The "first" bad field is the first that disagrees with those checked before it. The order is the header, the strings, the sprites, the sounds, each animation with its steps, and the index. So a wrong count may be reported at the next table's offset, and space that nothing uses is reported, at the header's field for it, once that's known.
 - A block at an address that isn't a multiple of 4 is refused, with the path `address`.

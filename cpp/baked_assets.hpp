@@ -3,11 +3,17 @@
 
 #include <deque>
 #include <memory>
+#include <set>
+#include <utility>
 #include <vector>
 
 #include "baked_table.hpp"
 
 namespace baked {
+
+static_assert(uint32_t(Kind::sprite) == baked_Kind_sprite);
+static_assert(uint32_t(Kind::sound) == baked_Kind_sound);
+static_assert(uint32_t(Kind::animation) == baked_Kind_animation);
 
 // One step of an animation. It shows a sprite, starts a sound or plays another animation, and then
 // waits for hold_ms.
@@ -63,6 +69,12 @@ class [[gnu::visibility("default")]] Assets {
   void add_animation(std::string_view name, const std::vector<NamedStep>& steps) {
     auto& kept = steps_.emplace_back();
     for (const NamedStep& step : steps) {
+      // A baked_Kind is narrower than a Kind, so the library can't be shown this step.
+      if (step.kind > Kind::animation) {
+        steps_of_unknown_kind_.emplace(name, kept.size());
+        break;
+      }
+
       kept.push_back({static_cast<baked_Kind>(step.kind), keep(step.target), step.hold_ms});
     }
 
@@ -78,8 +90,18 @@ class [[gnu::visibility("default")]] Assets {
       return BadAssets{std::string("baking stopped: ") + baked_stopped()};
     }
 
-    if (result.kind == baked_U8ListOrBadAssets_ok) return Block(std::move(heap), result.ok);
-    return BadAssets{detail::take(baked_BadAssets_message(&result.failed))};
+    if (result.kind != baked_U8ListOrBadAssets_ok) {
+      return BadAssets{detail::take(baked_BadAssets_message(&result.failed))};
+    }
+
+    // This comes last, so that the name in its message is known to be UTF-8.
+    if (!steps_of_unknown_kind_.empty()) {
+      const auto& [animation, step] = *steps_of_unknown_kind_.begin();
+      return BadAssets{"step " + std::to_string(step) + " of \"" + animation +
+                       "\" isn't for a sprite, a sound or an animation"};
+    }
+
+    return Block(std::move(heap), result.ok);
   }
 
  private:
@@ -92,6 +114,9 @@ class [[gnu::visibility("default")]] Assets {
   std::deque<std::string> texts_;
   std::deque<std::vector<baked_Step>> steps_;
   std::vector<baked_Asset> assets_;
+  // Each is an animation's name and a step's position. They're sorted, so the one that's reported
+  // doesn't depend on the order in which the assets were added.
+  std::set<std::pair<std::string, size_t>> steps_of_unknown_kind_;
 };
 
 }  // namespace baked

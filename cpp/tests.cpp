@@ -62,6 +62,55 @@ static void refuses_bad_assets() {
   CHECK(refusal(misfiled) == "the file of \"beep\" isn't UTF-8, or has a zero byte");
 }
 
+// The C interface has one byte for a kind, so 256, 257 and 258 could pass for the real ones.
+static void refuses_a_step_of_an_unknown_kind() {
+  for (uint32_t kind : {3u, 7u, 255u, 256u, 257u, 258u, 0x1'0000u, 0x8000'0000u, 0xffff'ffffu}) {
+    for (auto target : {"hero", "thud", "walk", "nothing"}) {
+      Assets assets = sample();
+      assets.add_animation("odd", {{Kind::sprite, "hero", 1}, {Kind(kind), target, 1}});
+      CHECK(refusal(assets) == "step 1 of \"odd\" isn't for a sprite, a sound or an animation");
+    }
+  }
+
+  for (auto names : {"ab"sv, "ba"sv}) {
+    Assets assets;
+    for (char name : names) assets.add_animation({&name, 1}, {{Kind(9), "", 0}, {Kind(3), "", 0}});
+    CHECK(refusal(assets) == "step 0 of \"a\" isn't for a sprite, a sound or an animation");
+  }
+
+  Assets misnamed;
+  misnamed.add_animation("bad\xff", {{Kind(3), "", 0}});
+  CHECK(refusal(misnamed) == "the name \"bad\uFFFD\" isn't UTF-8, or has a zero byte");
+}
+
+// No proof sees the headers, so this sends every bit of every number through them and back.
+static void passes_every_field_unchanged() {
+  for (int bit = 0; bit < 32; bit++) {
+    auto number = [&](int field) { return std::rotl(1u, bit + field); };
+    const std::string image(bit * 10, 'i'), file(bit * 3000, 'f');
+    Assets added;
+    added.add_sprite("p", image, number(0), number(1), number(2), number(3));
+    added.add_sound("s", file, number(4));
+    added.add_animation("inner", {});
+    added.add_animation("a", {{Kind::sprite, "p", number(5)},
+                              {Kind::sound, "s", number(6)},
+                              {Kind::animation, "inner", number(7)}});
+
+    const Bytes block = baked_bytes(Assets(std::move(added)));
+    Table table = std::get<Table>(verify(block));
+    const Sprite* sprite = table.find<Sprite>("p");
+    CHECK(table.text(sprite->image) == image && sprite->x == number(0) && sprite->y == number(1));
+    CHECK(sprite->width == number(2) && sprite->height == number(3));
+    const Sound* sound = table.find<Sound>("s");
+    CHECK(table.text(sound->file) == file && sound->volume == number(4));
+    auto steps = table.steps(*table.find<Animation>("a"));
+    CHECK(steps.size() == 3 && table.index().size() == 4);
+    CHECK(table.target<Sprite>(steps[0]) == sprite && table.target<Sound>(steps[1]) == sound);
+    CHECK(table.target<Animation>(steps[2]) == table.find<Animation>("inner"));
+    for (int i = 0; i < 3; i++) CHECK(steps[i].hold_ms == number(5 + i));
+  }
+}
+
 static void refuses_an_empty_or_misaligned_block() {
   CHECK(std::get<BadField>(verify({})).path == "header.magic");
   Bytes shifted = baked_bytes(sample());
@@ -169,6 +218,8 @@ int main() {
   baked_use_allocator(&scarce_allocator);
   reads_a_baked_block_in_place();
   refuses_bad_assets();
+  refuses_a_step_of_an_unknown_kind();
+  passes_every_field_unchanged();
   refuses_an_empty_or_misaligned_block();
   works_on_several_threads_at_once();
   baking_survives_running_out_of_memory();
