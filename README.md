@@ -47,7 +47,8 @@ The two headers in cpp/ wrap `baked_bake` and `baked_verify`, from the generated
 
 ## What's proved
 For any bytes at all:
-- `verify` approves exactly the blocks that follow FORMAT.md, as src/format_rules.stet states it. It always ends, never panics and never allocates.
+- `verify` approves exactly the blocks that follow FORMAT.md, as src/format_rules.stet states it. It never panics and never allocates.
+- `verify` takes at most 2 steps for each byte, and 16 more. That's in Stet's model, where a step is about one pass of a loop.
 - In an approved block, every offset that can be followed from the header is a multiple of 4, and leads to a whole record of the right kind inside the block. No two records overlap. (An empty list's offset leads to nothing, and may be the block's end.)
 - No animation in an approved block contains itself, directly or through others.
 - An approved block's index is in strictly rising order of names, and has every asset under its own name.

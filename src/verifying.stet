@@ -3,12 +3,14 @@
 
 must not panic
 
+import cost
 import ./bad_field { BadField, Field, Holder, Problem, Row, StepRow }
 import ./format_rules as rules
 import ./layout { Kind, Table }
 
 pub fn verify(block: [u8]) fails BadField {
   claim succeeds == rules.is_well_formed(block)
+  claim cost.steps() <= 2 * block.size + 16
 
   check_preamble(block)
   tables = read_tables(block)
@@ -101,6 +103,7 @@ fn row(table: Table, position: Size) -> Holder { :row(Row { table, position }) }
 fn check_strings(block: [u8], tables: Tables) fails BadField {
   proved require tables.describe(block)
   claim succeeds == rules.has_good_strings(block)
+  claim cost.steps() <= 8 * tables.strings.count + 8 * tables.text.count
 
   var start = tables.text.start, previous = block[..0]
   for i in 0..tables.strings.count {
@@ -108,6 +111,8 @@ fn check_strings(block: [u8], tables: Tables) fails BadField {
     invariant tables.text.start <= start <= tables.text.end and (start - tables.text.start) % 4 == 0
     invariant i == 0 or previous == rules.text_of(block, rules.row(block, :strings, i - 1))
     invariant every k in 0..i { rules.is_good_string(block, k) }
+    invariant previous.size <= start - tables.text.start
+    invariant cost.steps() <= 8 * i + 2 * (start - tables.text.start)
 
     holder = row(:strings, i)
     at = tables.strings.start + i * Table.strings.record_size
@@ -201,6 +206,7 @@ fn check_sounds(block: [u8], tables: Tables) fails BadField {
 fn check_animations(block: [u8], tables: Tables) fails BadField {
   proved require tables.describe(block)
   claim succeeds == rules.has_good_animations(block)
+  claim cost.steps() <= tables.animations.count + tables.steps.count
 
   var start = tables.steps.start
   for i in 0..tables.animations.count {
@@ -210,6 +216,7 @@ fn check_animations(block: [u8], tables: Tables) fails BadField {
 
     // The animations so far are good, with all of their steps.
     invariant every k in 0..i { rules.is_good_animation(block, k) }
+    invariant 12 * cost.steps() <= 12 * i + start - tables.steps.start
 
     holder = row(:animations, i)
     at = tables.animations.start + i * Table.animations.record_size
@@ -221,6 +228,7 @@ fn check_animations(block: [u8], tables: Tables) fails BadField {
 
     for j in 0..count {
       invariant every k in 0..j { rules.is_good_step(block, at, k) }
+      invariant 12 * cost.steps() <= 12 * (i + 1 + j) + start - tables.steps.start
 
       step = Holder.step(StepRow { animation: i, position: j })
       (kind, target) = read_target(block, tables, start + j * Table.steps.record_size, step)
