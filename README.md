@@ -65,7 +65,7 @@ The laws about approved blocks are in proved.stet.
 - That a refusal's path is the *first* bad field. It's compared with a plain verifier, on every flipped bit of a sample, on every offset in each of its words, and on generated damage.
 - That a baked block holds just what went in, and that `bake` refuses just what it should, including on every graph of four animations.
 - The C++ headers. They read thousands of damaged but approved blocks under the address and undefined-behavior sanitizers.
-- That verifying takes time in proportion to a block's size. cpp/scale.cpp measured these, on one core:
+- Real time. cpp/scale.cpp makes four shapes of table 100 times as large, and fails if baking or verifying then takes over 15 times as long for each byte. It measured these, on one core:
 
 | Assets | Block | Bake | Verify |
 |-|-:|-:|-:|

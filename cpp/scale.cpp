@@ -1,15 +1,20 @@
-// Times baking and verifying on large and awkward tables. With --largest, it also bakes a block of
-// the largest size, which takes about 8 GB of memory.
-#include <chrono>
+// Times baking and verifying on large and awkward tables, and fails if either takes much longer for
+// each byte than on a small table of the same shape. With --largest, it also bakes a block of the
+// largest size, which takes about 8 GB of memory.
+#include <cmath>
 #include <cstdio>
 #include <cstdlib>
+#include <ctime>
 #include <numeric>
 #include <random>
 
 #include "baked_assets.hpp"
 
 using namespace baked;
-using Clock = std::chrono::steady_clock;
+
+// A large table is this many times a small one, so quadratic work would take this many times as long
+// for each byte. Sorting and cache misses have been seen to make that about 3.
+constexpr int growth = 100, allowed_slowdown = 15;
 
 static void check(bool is_true, const char* what) {
   if (is_true) return;
@@ -17,29 +22,52 @@ static void check(bool is_true, const char* what) {
   std::exit(1);
 }
 
-static double ms_since(Clock::time_point start) {
-  return std::chrono::duration<double, std::milli>(Clock::now() - start).count();
+// This takes the best of some runs, and counts processor time, so a busy machine changes it little.
+static double best_ms(int runs, auto work) {
+  double best = INFINITY;
+  for (int run = 0; run < runs; run++) {
+    std::clock_t start = std::clock();
+    work();
+    best = std::min(best, 1000.0 * (std::clock() - start) / CLOCKS_PER_SEC);
+  }
+
+  return best;
 }
 
-static void report(const char* title, double bake_ms, std::span<const std::byte> block,
-                   size_t asset_count) {
-  auto start = Clock::now();
-  auto verdict = verify(block);
-  std::printf("%-28s %7.1f MB   bake %7.1f ms   verify %6.2f ms\n", title, block.size() / 1e6,
-              bake_ms, ms_since(start));
-  check(std::get<Table>(verdict).index().size() == asset_count, "every asset is in the index");
+struct Timing { size_t size; double bake_ms, verify_ms; };
+
+static void report(const char* title, Timing timing) {
+  std::printf("%-28s %7.1f MB   bake %7.1f ms   verify %6.2f ms\n", title, timing.size / 1e6,
+              timing.bake_ms, timing.verify_ms);
 }
 
-static void time_assets(const char* title, const Assets& assets, size_t asset_count) {
-  auto start = Clock::now();
-  Block block = std::get<Block>(assets.bake());
-  report(title, ms_since(start), block.bytes(), asset_count);
+static double time_verifying(std::span<const std::byte> block, size_t asset_count) {
+  return best_ms(3, [&] {
+    check(std::get<Table>(verify(block)).index().size() == asset_count, "every asset is indexed");
+  });
+}
+
+static Timing time_assets(const Assets& assets, size_t asset_count) {
+  std::variant<Block, BadAssets> result = BadAssets{};
+  double bake_ms = best_ms(1, [&] { result = assets.bake(); });
+  auto block = std::get<Block>(result).bytes();
+  return {block.size(), bake_ms, time_verifying(block, asset_count)};
+}
+
+// Times one shape of table at this size, and at a fraction of it.
+static void check_growth(const char* title, int size, Timing time_shape(int size)) {
+  Timing small = time_shape(size / growth), large = time_shape(size);
+  report(title, large);
+  report("  and a hundredth of that", small);
+  double limit = allowed_slowdown * double(large.size) / double(small.size);
+  check(large.verify_ms <= limit * small.verify_ms, "verifying grows with the block's size");
+  check(large.bake_ms <= limit * small.bake_ms, "baking grows with the block's size");
 }
 
 static std::string name(const char* prefix, int n) { return prefix + std::to_string(n); }
 
 // Of each ten assets, seven are sprites, one is a sound and two are animations of eight steps.
-static Assets game(int count) {
+static Timing time_game(int count) {
   std::vector<int> groups(count / 10);
   std::iota(groups.begin(), groups.end(), 0);
   std::shuffle(groups.begin(), groups.end(), std::mt19937(1));
@@ -61,11 +89,11 @@ static Assets game(int count) {
     assets.add_animation(name("moves/combo_", n), steps);
   }
 
-  return assets;
+  return time_assets(assets, count);
 }
 
 // Each animation plays the next one twice, so following every step would never finish.
-static void time_deep_nesting(int depth, bool is_closed) {
+static Assets nested(int depth, bool is_closed) {
   Assets assets;
   for (int n = 0; n < depth; n++) {
     std::string next = name("level_", (n + 1) % depth);
@@ -73,14 +101,22 @@ static void time_deep_nesting(int depth, bool is_closed) {
     assets.add_animation(name("level_", n), steps);
   }
 
-  if (!is_closed) return time_assets("nested a million deep", assets, depth);
-  check(std::get<BadAssets>(assets.bake()).message.ends_with("contain itself"), "a long cycle");
+  return assets;
 }
 
-static void time_long_names() {
+static Timing time_deep_nesting(int depth) { return time_assets(nested(depth, false), depth); }
+
+static Timing time_long_names(int shared) {
   Assets assets;
-  for (int n = 0; n < 1000; n++) assets.add_sound(std::string(50'000, 'x') + name("é", n), "", 1);
-  time_assets("names that share 50 KB", assets, 1000);
+  for (int n = 0; n < 1000; n++) assets.add_sound(std::string(shared, 'x') + name("é", n), "", 1);
+  return time_assets(assets, 1000);
+}
+
+static Timing time_long_animation(int length) {
+  Assets assets;
+  assets.add_animation("rest", {});
+  assets.add_animation("long", std::vector<NamedStep>(length, {Kind::animation, "rest", 1}));
+  return time_assets(assets, 2);
 }
 
 // This calls the C interface, so that a thousand animations can share one list of steps.
@@ -107,11 +143,11 @@ static void time_largest_block() {
     return baked_bake({assets.data(), assets.size()});
   };
 
-  auto start = Clock::now();
-  auto result = bake();
+  baked_U8ListOrBadAssets result;
+  double bake_ms = best_ms(1, [&] { result = bake(); });
   check(result.kind == baked_U8ListOrBadAssets_ok && result.ok.size == largest, "the largest block");
-  report("the largest block", ms_since(start), std::as_bytes(std::span(result.ok.data, largest)),
-         count + 1);
+  auto block = std::as_bytes(std::span(result.ok.data, largest));
+  report("the largest block", {largest, bake_ms, time_verifying(block, count + 1)});
   baked_drop_U8List(&result.ok);
 
   file += 'f';
@@ -121,10 +157,11 @@ static void time_largest_block() {
 }
 
 int main(int argc, char** argv) {
-  time_assets("10,000 assets", game(10'000), 10'000);
-  time_assets("1,000,000 assets", game(1'000'000), 1'000'000);
-  time_deep_nesting(1'000'000, false);
-  time_deep_nesting(1'000'000, true);
-  time_long_names();
+  check_growth("1,000,000 assets", 1'000'000, time_game);
+  check_growth("nested a million deep", 1'000'000, time_deep_nesting);
+  check_growth("names that share 50 KB", 50'000, time_long_names);
+  check_growth("an animation of 5M steps", 5'000'000, time_long_animation);
+  auto cycle = nested(1'000'000, true).bake();
+  check(std::get<BadAssets>(cycle).message.ends_with("contain itself"), "a long cycle");
   if (argc == 2 && argv[1] == std::string_view("--largest")) time_largest_block();
 }
