@@ -48,6 +48,7 @@ The two headers in cpp/ wrap `baked_bake` and `baked_verify`, from the generated
 ## What's proved
 For any bytes at all:
 - `verify` approves exactly the blocks that follow FORMAT.md, as src/format_rules.stet states it. It never panics and never allocates.
+- A refusal names the first bad field, as src/field_rules.stet defines it, and only one field fits that definition. That's about the `BadField` that `verify` gives. Spelling it out as a path, and the reason in its message, are only tested.
 - `verify` takes at most 2 steps for each byte, and 16 more. That's in Stet's model, where a step is about one pass of a loop.
 - In an approved block, every offset that can be followed from the header is a multiple of 4, and leads to a whole record of the right kind inside the block. No two records overlap. (An empty list's offset leads to nothing, and may be the block's end.)
 - No animation in an approved block contains itself, directly or through others.
@@ -62,7 +63,7 @@ The laws about approved blocks are in proved.stet.
 `bake` verifies each block before it returns it. Its indexes and sums are checked as it runs too. If one of those checks fails, or memory runs out, the C++ `bake` returns an error. The C++ `verify` also checks that the block's address is aligned.
 
 ## What's only tested
-- That a refusal's path is the *first* bad field. It's compared with a plain verifier, on every flipped bit of a sample, on every offset in each of its words, and on generated damage.
+- The text of a refusal. Its path is compared with a plain verifier's, on every flipped bit of a sample, on every offset in each of its words, and on generated damage. Each reason has an example.
 - That a baked block holds just what went in, and that `bake` refuses just what it should, including on every graph of four animations.
 - The C++ headers. They read thousands of damaged but approved blocks under the address and undefined-behavior sanitizers.
 - Real time. cpp/scale.cpp makes four shapes of table 100 times as large, and fails if baking or verifying then takes over 15 times as long for each byte. It measured these, on one core:

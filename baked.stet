@@ -5,6 +5,7 @@ import cost
 import ./src/assets { Asset, BadAssets }
 import ./src/bad_field { BadField }
 import ./src/baking
+import ./src/field_rules
 import ./src/format_rules
 import ./src/verifying
 
@@ -18,6 +19,7 @@ export fn bake(assets: [Asset]) -> List<u8> fails BadAssets {
 // Approves a block, or fails with its first bad field. The block may hold any bytes at all.
 export fn verify(block: [u8]) fails BadField {
   claim succeeds == format_rules.is_well_formed(block)
+  claim if fails bad { field_rules.is_first_bad_field(block, bad) }
   claim never panics
   claim terminates
   claim never allocates

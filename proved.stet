@@ -2,7 +2,15 @@
 // not by what the verifier tests, so they'd catch a check that both it and the format left out.
 
 import ./baked { verify }
+import ./src/bad_field { BadField }
+import ./src/field_rules { is_first_bad_field }
 import ./src/format_rules as rules { Part, bytes_for, count, is_record, row, text_of, word }
+
+// Just one path fits the definition of a first bad field, so `verify` has no choice of answer.
+pub proof fn first_bad_field_is_unique(block: [u8], a: BadField, b: BadField) {
+  require is_first_bad_field(block, a), is_first_bad_field(block, b)
+  claim a.holder == b.holder and a.field == b.field
+}
 
 // An offset that a reader holds, and the kind of record that it takes to be there.
 pub spec data Pointer { part: Part, offset: Int }

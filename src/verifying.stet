@@ -5,11 +5,13 @@ must not panic
 
 import cost
 import ./bad_field { BadField, Field, Holder, Problem, Row, StepRow }
+import ./field_rules
 import ./format_rules as rules
 import ./layout { Kind, Table }
 
 pub fn verify(block: [u8]) fails BadField {
   claim succeeds == rules.is_well_formed(block)
+  claim if fails bad { field_rules.is_first_bad_field(block, bad) }
   claim cost.steps() <= 2 * block.size + 16
 
   check_preamble(block)
@@ -23,6 +25,7 @@ pub fn verify(block: [u8]) fails BadField {
 
 fn check_preamble(block: [u8]) fails BadField {
   claim succeeds == rules.has_good_preamble(block)
+  claim if fails bad { field_rules.is_first_in_preamble(block, bad) }
   claim if succeeds { layout.header_size <= block.size <= 0xffff_ffff }
 
   magic = block.le32(0) else fail BadField(:header, :magic, :truncated)
@@ -70,6 +73,7 @@ spec fn Tables.describe(self, block: [u8]) -> Bool {
 fn read_tables(block: [u8]) -> Tables fails BadField {
   require layout.header_size <= block.size <= 0xffff_ffff
   claim succeeds == rules.has_good_directory(block)
+  claim if fails bad { field_rules.is_first_in_directory(block, bad) }
   claim if succeeds { result.describe(block) }
 
   strings = read_extent(block, :strings, layout.header_size)
@@ -103,6 +107,7 @@ fn row(table: Table, position: Size) -> Holder { :row(Row { table, position }) }
 fn check_strings(block: [u8], tables: Tables) fails BadField {
   proved require tables.describe(block)
   claim succeeds == rules.has_good_strings(block)
+  claim if fails bad { field_rules.is_first_in_strings(block, bad) }
   claim cost.steps() <= 8 * tables.strings.count + 8 * tables.text.count
 
   var start = tables.text.start, previous = block[..0]
@@ -179,6 +184,9 @@ inline fn read_target(block: [u8], tables: Tables, at: Int, holder: Holder) -> (
 fn check_sprites(block: [u8], tables: Tables) fails BadField {
   proved require tables.describe(block)
   claim succeeds == rules.has_good_names_and_files(block, :sprites)
+  claim if fails bad {
+    field_rules.is_first_in_records(block, :sprites, :image, bad)
+  }
 
   for i in 0..tables.sprites.count {
     invariant every k in 0..i { rules.has_good_name_and_file(block, :sprites, k) }
@@ -192,6 +200,7 @@ fn check_sprites(block: [u8], tables: Tables) fails BadField {
 fn check_sounds(block: [u8], tables: Tables) fails BadField {
   proved require tables.describe(block)
   claim succeeds == rules.has_good_names_and_files(block, :sounds)
+  claim if fails bad { field_rules.is_first_in_records(block, :sounds, :file, bad) }
 
   for i in 0..tables.sounds.count {
     invariant every k in 0..i { rules.has_good_name_and_file(block, :sounds, k) }
@@ -206,6 +215,7 @@ fn check_sounds(block: [u8], tables: Tables) fails BadField {
 fn check_animations(block: [u8], tables: Tables) fails BadField {
   proved require tables.describe(block)
   claim succeeds == rules.has_good_animations(block)
+  claim if fails bad { field_rules.is_first_in_animations(block, bad) }
   claim cost.steps() <= tables.animations.count + tables.steps.count
 
   var start = tables.steps.start
@@ -218,6 +228,9 @@ fn check_animations(block: [u8], tables: Tables) fails BadField {
     invariant every k in 0..i { rules.is_good_animation(block, k) }
     invariant 12 * cost.steps() <= 12 * i + start - tables.steps.start
 
+    // A failure below has to show that this very animation is bad.
+    prove if rules.has_good_animations(block) { rules.is_good_animation(block, i) }
+
     holder = row(:animations, i)
     at = tables.animations.start + i * Table.animations.record_size
     _ = read_string(block, tables, at, holder, :name)
@@ -229,6 +242,9 @@ fn check_animations(block: [u8], tables: Tables) fails BadField {
     for j in 0..count {
       invariant every k in 0..j { rules.is_good_step(block, at, k) }
       invariant 12 * cost.steps() <= 12 * (i + 1 + j) + start - tables.steps.start
+
+      // The same goes for this step.
+      prove if rules.is_good_animation(block, i) { rules.is_good_step(block, at, j) }
 
       step = Holder.step(StepRow { animation: i, position: j })
       (kind, target) = read_target(block, tables, start + j * Table.steps.record_size, step)
@@ -245,6 +261,7 @@ fn check_animations(block: [u8], tables: Tables) fails BadField {
 fn check_index(block: [u8], tables: Tables) fails BadField {
   proved require tables.describe(block)
   claim succeeds == rules.has_good_index(block)
+  claim if fails bad { field_rules.is_first_in_index(block, bad) }
 
   var previous_name = u32(0)
   for i in 0..tables.index.count {
