@@ -42,10 +42,12 @@ pub proof fn order_is_ignored(a: [Asset], b: [Asset]) {
   }
 }
 
-// The assets have to be in strictly rising order of their names.
 fn lay_out(assets: [Asset]) -> List<u8> fails BadAssets {
+  proved require assets.strictly_sorted((a, b) => a.name < b.name)
   claim if succeeds { format_rules.is_well_formed(result) }
 
+  // This comes first, since a Map couldn't hold the strings of a few billion assets.
+  if assets.size > layout.max_asset_count { fail :too_large }
   strings = Strings.of(assets)
   directory = Directory.of(record_counts(assets, strings))
   targets = nesting.find_targets(assets, strings)

@@ -11,6 +11,10 @@ pub const header_size = 68
 // The header's size field is a u32, and a block is a whole number of words.
 pub const max_block_size = 0xffff_fffc
 
+// No block has room for more, since each asset takes an index entry and a record of 12 bytes or
+// more.
+pub const max_asset_count = max_block_size / 24
+
 // The tables of a block, in the order that they're stored.
 pub table Table | record_size: Int {
   strings       | 8
