@@ -1,7 +1,20 @@
 // Defines which assets can be baked. Like format_rules, it has its own numbers and calls none of
 // the library's code.
 
-import ./assets { Asset }
+import ./assets { Asset, Step }
+import ./layout { Kind }
+
+pub spec fn kind_of(asset: Asset) -> Kind {
+  match asset.content {
+    :sprite(_) => :sprite
+    :sound(_) => :sound
+    :animation(_) => :animation
+  }
+}
+
+pub spec fn steps_of(asset: Asset) -> [Step] {
+  if asset.content is :animation(steps) { steps } else { [] }
+}
 
 pub spec fn file_of(asset: Asset) -> [u8]? {
   match asset.content {
@@ -23,4 +36,38 @@ pub spec fn has_good_texts(assets: [Asset]) -> Bool {
     is_good_text(asset.name)
       and if file_of(asset) is some(file) { is_good_text(file) } else { true }
   }
+}
+
+pub spec fn is_target(step: Step, asset: Asset) -> Bool {
+  asset.name == step.target and kind_of(asset) == step.kind
+}
+
+pub spec fn has_target(assets: [Asset], step: Step) -> Bool {
+  any asset in assets { is_target(step, asset) }
+}
+
+pub spec fn has_good_targets(assets: [Asset]) -> Bool {
+  every asset in assets {
+    every step in steps_of(asset) { has_target(assets, step) }
+  }
+}
+
+pub spec fn plays(outer: Asset, inner: Asset) -> Bool {
+  any step in steps_of(outer) { step.kind is :animation and is_target(step, inner) }
+}
+
+// A list of any length, which an `any` can range over.
+pub spec data Chain { animations: List<Asset> }
+
+// Whether each of these animations plays the next, and the last plays the first.
+pub spec fn is_cycle(assets: [Asset], chain: Chain) -> Bool {
+  animations = chain.animations
+  animations.size > 0
+    and (every animation in animations { assets.has(animation) })
+    and (every k in 1..animations.size { plays(animations[k - 1], animations[k]) })
+    and plays(animations[animations.size - 1], animations[0])
+}
+
+pub spec fn has_cycle(assets: [Asset]) -> Bool {
+  any chain: Chain { is_cycle(assets, chain) }
 }
