@@ -2,6 +2,7 @@
 // from others. FORMAT.md describes the block.
 
 import cost
+import ./src/asset_rules
 import ./src/assets { Asset, BadAssets }
 import ./src/bad_field { BadField }
 import ./src/baking
@@ -11,6 +12,7 @@ import ./src/verifying
 
 // Bakes the assets, which may come in any order, into a block.
 export fn bake(assets: [Asset]) -> List<u8> fails BadAssets {
+  claim succeeds == asset_rules.can_be_baked(assets)
   claim if succeeds { format_rules.is_well_formed(result) }
 
   baking.bake(assets)

@@ -4,6 +4,14 @@
 import ./assets { Asset, Step }
 import ./layout { Kind }
 
+pub spec fn can_be_baked(assets: [Asset]) -> Bool {
+  assets.all_distinct(asset => asset.name)
+    and has_good_texts(assets)
+    and has_good_targets(assets)
+    and not has_cycle(assets)
+    and block_size(assets) < 1 << 32
+}
+
 pub spec fn kind_of(asset: Asset) -> Kind {
   match asset.content {
     :sprite(_) => :sprite
@@ -70,4 +78,37 @@ pub spec fn is_cycle(assets: [Asset], chain: Chain) -> Bool {
 
 pub spec fn has_cycle(assets: [Asset]) -> Bool {
   any chain: Chain { is_cycle(assets, chain) }
+}
+
+pub spec fn block_size(assets: [Asset]) -> Int {
+  68 + texts_of(assets).sum(bytes_for_text) + assets.sum(bytes_for_asset)
+}
+
+// A text takes a string's record, and whole words for itself and at least one zero.
+pub spec fn bytes_for_text(text: [u8]) -> Int { 8 + 4 * (text.size / 4 + 1) }
+
+// An asset takes its record, its steps and an index entry.
+pub spec fn bytes_for_asset(asset: Asset) -> Int {
+  (if kind_of(asset) is :sprite { 24 } else { 12 }) + 12 * steps_of(asset).size + 12
+}
+
+// Whether `texts` has just the assets' names and files, and each of them once.
+pub spec fn are_texts_of(assets: [Asset], texts: [[u8]]) -> Bool {
+  texts.all_distinct(text => text)
+    and (every text in texts { uses_text(assets, text) })
+    and every asset in assets {
+      texts.has(asset.name) and if file_of(asset) is some(file) { texts.has(file) } else { true }
+    }
+}
+
+pub spec fn texts_of(assets: [Asset]) -> [[u8]] {
+  claim are_texts_of(assets, result)
+
+  asset = assets.last() else return []
+  texts = with_text(texts_of(assets[..assets.size - 1]), asset.name)
+  if file_of(asset) is some(file) { with_text(texts, file) } else { texts }
+}
+
+spec fn with_text(texts: [[u8]], text: [u8]) -> [[u8]] {
+  if texts.has(text) { texts } else { texts + [text] }
 }

@@ -1,13 +1,22 @@
 // Lays assets out as a block.
 
+part proofs/acceptance
+
+import ./asset_rules as rules { file_of, kind_of, steps_of }
 import ./assets { Asset, BadAssets }
 import ./format_rules
-import ./layout { Table }
+import ./layout { Kind, Table }
 import ./nesting
 import ./strings { Strings }
 import ./verifying
 
-pub fn bake(assets: [Asset]) -> List<u8> fails BadAssets { lay_out(in_name_order(assets)) }
+pub fn bake(assets: [Asset]) -> List<u8> fails BadAssets {
+  claim succeeds == rules.can_be_baked(assets)
+
+  sorted = in_name_order(assets)
+  proof rules_ignore_order(sorted, assets)
+  lay_out(sorted)
+}
 
 // No two names tie, so the result holds no trace of the caller's order.
 fn in_name_order(assets: [Asset]) -> List<Asset> fails BadAssets {
@@ -44,12 +53,16 @@ pub proof fn order_is_ignored(a: [Asset], b: [Asset]) {
 
 fn lay_out(assets: [Asset]) -> List<u8> fails BadAssets {
   proved require assets.strictly_sorted((a, b) => a.name < b.name)
+  claim succeeds == rules.can_be_baked(assets)
   claim if succeeds { format_rules.is_well_formed(result) }
 
   // This comes first, since a Map couldn't hold the strings of a few billion assets.
+  proof assets_take_room(assets)
   if assets.size > layout.max_asset_count { fail :too_large }
   strings = Strings.of(assets)
-  directory = Directory.of(record_counts(assets, strings))
+  counts = record_counts(assets, strings)
+  proof counts_add_up(assets, strings, counts)
+  directory = Directory.of(counts)
   targets = nesting.find_targets(assets, strings)
   order = nesting.inner_first(assets, targets)
   asset_offsets = place_assets(assets, order, directory)
@@ -73,25 +86,46 @@ fn lay_out(assets: [Asset]) -> List<u8> fails BadAssets {
 // A number for each table.
 type PerTable = [Int; 7]
 
-fn record_counts(assets: [Asset], strings: Strings) -> PerTable {
-  var counts = [0; 7]
+// How many records each table needs. Assets may share their steps and texts in memory, so these can
+// be too large for an Int.
+type Counts = [i128; 7]
+
+fn record_counts(assets: [Asset], strings: Strings) -> Counts {
+  proved require strings.describe(assets), assets.size <= layout.max_asset_count
+  claim are_counts(assets, strings, result)
+  claim never panics
+
+  var counts = [i128(0); 7]
   counts[Int(Table.strings)] = strings.sorted.size
   counts[Int(Table.text)] =
-    strings.sorted.sum(text => layout.padded_size(text.size)) / layout.word_size
-  counts[Int(Table.steps)] = assets.sum(asset => asset.steps().size)
+    strings.sorted.sum(text => i128(layout.padded_size(text.size) / layout.word_size))
+  counts[Int(Table.steps)] = assets.sum(asset => i128(asset.steps().size))
   counts[Int(Table.index)] = assets.size
-  for asset in assets { counts[Int(asset.kind().home)] += 1 }
+  for kind in Kind.all {
+    counts[Int(kind.home)] = assets.count(asset => asset.kind() == kind)
+  }
+
   counts
 }
 
 // Where each table goes. A block that has one is small enough for every offset to fit in a u32.
 type Directory { starts: PerTable, counts: PerTable, block_size: u32 }
 
-fn Directory.of(counts: PerTable) -> Directory fails BadAssets {
-  var starts = [0; 7], end = layout.header_size
+fn Directory.of(needed: Counts) -> Directory fails BadAssets {
+  proved require every count in needed { count >= 0 }
+  claim succeeds == (tables_end(needed, 7) < 1 << 32)
+  claim if succeeds { result.has_room_for(needed) }
+  claim never panics
+
+  var starts = [0; 7], counts = [0; 7], end = layout.header_size
   for i, table in Table.all {
-    if counts[i] > (layout.max_block_size - end) / table.record_size { fail :too_large }
-    starts[i] = end
+    invariant end == tables_end(needed, i) and end <= layout.max_block_size
+    invariant every k in 0..i {
+      starts[k] == tables_end(needed, k) and counts[k] == needed[k]
+    }
+
+    if needed[i] > (layout.max_block_size - end) / table.record_size { fail :too_large }
+    (starts[i], counts[i]) = (end, Int(needed[i]))
     end += counts[i] * table.record_size
   }
 
