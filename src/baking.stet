@@ -1,6 +1,6 @@
 // Lays assets out as a block.
 
-part proofs/acceptance
+part proofs/acceptance, proofs/planning
 
 import ./asset_rules as rules { file_of, kind_of, steps_of }
 import ./assets { Asset, BadAssets }
@@ -56,21 +56,10 @@ fn lay_out(assets: [Asset]) -> List<u8> fails BadAssets {
   claim succeeds == rules.can_be_baked(assets)
   claim if succeeds { format_rules.is_well_formed(result) }
 
-  // This comes first, since a Map couldn't hold the strings of a few billion assets.
-  proof assets_take_room(assets)
-  if assets.size > layout.max_asset_count { fail :too_large }
-  strings = Strings.of(assets)
-  counts = record_counts(assets, strings)
-  proof counts_add_up(assets, strings, counts)
-  directory = Directory.of(counts)
-  targets = nesting.find_targets(assets, strings)
-  order = nesting.inner_first(assets, targets)
-  asset_offsets = place_assets(assets, order, directory)
-  plan = Plan { directory, strings, targets, order, asset_offsets }
-
+  plan = Plan.of(assets)
   var block = List<u8>()
-  block.reserve_exact(directory.block_size)
-  put_header(edit block, directory)
+  block.reserve_exact(plan.directory.block_size)
+  put_header(edit block, plan.directory)
   put_strings(edit block, plan)
   put_sprites(edit block, plan, assets)
   put_sounds(edit block, plan, assets)
@@ -138,8 +127,18 @@ fn Directory.offset(self, table: Table, position: Int) -> u32 {
 
 // Returns the offset of each asset's record.
 fn place_assets(assets: [Asset], order: [Size], directory: Directory) -> List<u32> {
+  proved require directory.fits(assets, order)
+  proved require order.all_distinct(i => i), every i in order { i < assets.size }
+  claim are_placed(assets, order, directory, result, order.size)
+  claim never panics
+
   var placed = [0; 7], offsets = List.filled(assets.size, u32(0))
-  for i in order {
+  for place, i in order {
+    invariant placed[2] == rows_before(assets, order, place, :sprite)
+    invariant placed[3] == rows_before(assets, order, place, :sound)
+    invariant placed[4] == rows_before(assets, order, place, :animation)
+    invariant are_placed(assets, order, directory, offsets, place)
+
     table = assets[i].kind().home
     offsets[i] = directory.offset(table, placed[Int(table)])
     placed[Int(table)] += 1
@@ -157,6 +156,28 @@ type Plan {
   // The order in which the assets go into their tables.
   order: List<Size>,
   asset_offsets: List<u32>,
+}
+
+fn Plan.of(assets: [Asset]) -> Plan fails BadAssets {
+  proved require assets.strictly_sorted((a, b) => a.name < b.name)
+  claim succeeds == rules.can_be_baked(assets)
+  claim if succeeds { result.is_for(assets) }
+  claim if succeeds { result.directory.block_size == rules.block_size(assets) }
+  claim never panics
+
+  // This comes first, since a Map couldn't hold the strings of a few billion assets.
+  proof assets_take_room(assets)
+  if assets.size > layout.max_asset_count { fail :too_large }
+  strings = Strings.of(assets)
+  counts = record_counts(assets, strings)
+  proof counts_add_up(assets, strings, counts)
+  directory = Directory.of(counts)
+  targets = nesting.find_targets(assets, strings)
+  order = nesting.inner_first(assets, targets)
+  proof order_keeps_counts(assets, targets, order)
+  proof assets_add_up(assets)
+  asset_offsets = place_assets(assets, order, directory)
+  Plan { directory, strings, targets, order, asset_offsets }
 }
 
 fn Plan.name_offset(self, asset: Size) -> u32 {
