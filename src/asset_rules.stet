@@ -20,6 +20,14 @@ pub spec fn kind_of(asset: Asset) -> Kind {
   }
 }
 
+pub spec fn number_for(kind: Kind) -> Int {
+  match kind {
+    :sprite => 0
+    :sound => 1
+    :animation => 2
+  }
+}
+
 pub spec fn steps_of(asset: Asset) -> [Step] {
   if asset.content is :animation(steps) { steps } else { [] }
 }

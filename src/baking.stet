@@ -1,10 +1,10 @@
 // Lays assets out as a block.
 
-part proofs/acceptance, proofs/planning
+part proofs/acceptance, proofs/planning, proofs/writing
 
 import ./asset_rules as rules { file_of, kind_of, steps_of }
 import ./assets { Asset, BadAssets }
-import ./format_rules
+import ./format_rules { word }
 import ./layout { Kind, Table }
 import ./nesting
 import ./strings { Strings }
@@ -56,16 +56,7 @@ fn lay_out(assets: [Asset]) -> List<u8> fails BadAssets {
   claim succeeds == rules.can_be_baked(assets)
   claim if succeeds { format_rules.is_well_formed(result) }
 
-  plan = Plan.of(assets)
-  var block = List<u8>()
-  block.reserve_exact(plan.directory.block_size)
-  put_header(edit block, plan.directory)
-  put_strings(edit block, plan)
-  put_sprites(edit block, plan, assets)
-  put_sounds(edit block, plan, assets)
-  put_animations(edit block, plan, assets)
-  put_steps(edit block, plan, assets)
-  put_index(edit block, plan, assets)
+  block = write(Plan.of(assets), assets)
 
   // This adds a few percent to the time, and means that a slip above can't ship a bad block.
   verifying.verify(block) catch bad { panic("baking made a block whose {bad}") }
@@ -188,33 +179,107 @@ fn Plan.file_offset(self, file: [u8]) -> u32 {
   @directory.offset(:strings, @strings.rank_of_file(file))
 }
 
+fn write(plan: Plan, assets: [Asset]) -> List<u8> {
+  proved require plan.is_for(assets)
+  claim follows(result, plan, assets)
+  claim never panics
+
+  var block = List<u8>()
+  block.reserve_exact(plan.directory.block_size)
+  put_header(edit block, plan.directory)
+  put_strings(edit block, plan)
+  put_texts(edit block, plan)
+  put_sprites(edit block, plan, assets)
+  put_sounds(edit block, plan, assets)
+  put_animations(edit block, plan, assets)
+  put_steps(edit block, plan, assets)
+  put_index(edit block, plan, assets)
+  prove begins(block, block) by { unfold begins(block, block) }
+  block
+}
+
 inline fn put_fields(edit block: List<u8>, fields: [u32]) {
-  for field in fields { block.put_le32(field) }
+  for field in fields { put_field(edit block, field) }
+}
+
+inline fn put_field(edit block: List<u8>, field: u32) {
+  claim block.size == old block.size + 4
+  claim adds(old block, block, whole => word(whole, old block.size) == field)
+
+  block.put_le32(field)
 }
 
 fn put_header(edit block: List<u8>, directory: Directory) {
+  proved require block.is_empty()
+  proved require every i in 0..7 {
+    u32.of(directory.starts[i]) is not none and u32.of(directory.counts[i]) is not none
+  }
+
+  claim block.size == 68
+  claim adds(old block, block, whole => has_header(whole, directory))
+  claim never panics
+
   put_fields(edit block, [layout.magic, layout.version, directory.block_size])
+  spec preamble = block
   for i, table in Table.all {
+    invariant block.size == 12 + 8 * i
+    invariant adds(preamble, block, whole => every k in 0..i { has_extent(whole, directory, k) })
+
     put_fields(edit block, [directory.offset(table, 0), u32(directory.counts[i])])
   }
 }
 
-// Writes both the strings table and the text table.
 fn put_strings(edit block: List<u8>, plan: Plan) {
+  spec count = plan.strings.sorted.size
+  proved require 68 <= plan.directory.starts[1], plan.text_at(count) < 1 << 32, block.size == 68
+  claim block.size == 68 + 8 * count
+  claim adds(old block, block, whole => every rank in 0..count { has_string(whole, plan, rank) })
+  claim never panics
+
   var text_offset = Int(plan.directory.offset(:text, 0))
-  for text in plan.strings.sorted {
+  for rank, text in plan.strings.sorted {
+    invariant block.size == 68 + 8 * rank and text_offset == plan.text_at(rank)
+    invariant adds(old block, block, whole => every k in 0..rank { has_string(whole, plan, k) })
+
+    prove plan.text_at(rank + 1) <= plan.text_at(count)
     put_fields(edit block, [u32(text_offset), u32(text.size)])
     text_offset += layout.padded_size(text.size)
   }
+}
 
-  for text in plan.strings.sorted {
-    block.extend(text)
-    block.grow_by(layout.padded_size(text.size) - text.size, 0)
+fn put_texts(edit block: List<u8>, plan: Plan) {
+  spec count = plan.strings.sorted.size
+  proved require block.size == plan.text_at(0), plan.text_at(count) < 1 << 32
+  claim block.size == plan.text_at(count)
+  claim adds(old block, block, whole => every rank in 0..count { has_text(whole, plan, rank) })
+  claim never panics
+
+  for rank, text in plan.strings.sorted {
+    invariant block.size == plan.text_at(rank)
+    invariant adds(old block, block, whole => every k in 0..rank { has_text(whole, plan, k) })
+
+    put_padded(edit block, text)
   }
 }
 
+fn put_padded(edit block: List<u8>, text: [u8]) {
+  claim block.size == old block.size + 4 * words_of(text)
+  claim adds(old block, block, whole => has_padded(whole, old block.size, text))
+
+  block.extend(text)
+  block.grow_by(layout.padded_size(text.size) - text.size, 0)
+}
+
 fn put_sprites(edit block: List<u8>, plan: Plan, assets: [Asset]) {
-  for i in plan.order {
+  proved require plan.is_for(assets), block.size == plan.directory.starts[2]
+  claim block.size == plan.directory.starts[3]
+  claim adds(old block, block, whole => has_records(whole, plan, assets, assets.size, :sprite))
+  claim never panics
+
+  for place, i in plan.order {
+    invariant block.size == plan.directory.row_at(assets, plan.order, place, :sprite)
+    invariant adds(old block, block, whole => has_records(whole, plan, assets, place, :sprite))
+
     :sprite(sprite) = assets[i].content else continue
     put_fields(edit block, [plan.name_offset(i), plan.file_offset(sprite.image)])
     put_fields(edit block, [sprite.x, sprite.y, sprite.width, sprite.height])
@@ -222,25 +287,57 @@ fn put_sprites(edit block: List<u8>, plan: Plan, assets: [Asset]) {
 }
 
 fn put_sounds(edit block: List<u8>, plan: Plan, assets: [Asset]) {
-  for i in plan.order {
+  proved require plan.is_for(assets), block.size == plan.directory.starts[3]
+  claim block.size == plan.directory.starts[4]
+  claim adds(old block, block, whole => has_records(whole, plan, assets, assets.size, :sound))
+  claim never panics
+
+  for place, i in plan.order {
+    invariant block.size == plan.directory.row_at(assets, plan.order, place, :sound)
+    invariant adds(old block, block, whole => has_records(whole, plan, assets, place, :sound))
+
     :sound(sound) = assets[i].content else continue
     put_fields(edit block, [plan.name_offset(i), plan.file_offset(sound.file), sound.volume])
   }
 }
 
 fn put_animations(edit block: List<u8>, plan: Plan, assets: [Asset]) {
-  var steps_before = 0
-  for i in plan.order {
+  proved require plan.is_for(assets), block.size == plan.directory.starts[4]
+  claim block.size == plan.directory.starts[5]
+  claim adds(old block, block, whole => has_records(whole, plan, assets, assets.size, :animation))
+  claim never panics
+
+  var steps_so_far = 0
+  for place, i in plan.order {
+    invariant steps_so_far == steps_before(assets, plan.order, place)
+    invariant block.size == plan.directory.row_at(assets, plan.order, place, :animation)
+    invariant adds(old block, block, whole => has_records(whole, plan, assets, place, :animation))
+
     :animation(steps) = assets[i].content else continue
-    steps_offset = plan.directory.offset(:steps, steps_before)
+    prove steps_so_far + steps.size <= plan.directory.counts[5]
+    steps_offset = plan.directory.offset(:steps, steps_so_far)
     put_fields(edit block, [plan.name_offset(i), steps_offset, u32(steps.size)])
-    steps_before += steps.size
+    steps_so_far += steps.size
   }
 }
 
 fn put_steps(edit block: List<u8>, plan: Plan, assets: [Asset]) {
-  for i in plan.order {
+  proved require plan.is_for(assets), block.size == plan.directory.starts[5]
+  claim block.size == plan.directory.starts[6]
+  claim adds(old block, block, whole => has_steps(whole, plan, assets, assets.size))
+  claim never panics
+
+  for place, i in plan.order {
+    invariant block.size == plan.steps_at(assets, place)
+    invariant adds(old block, block, whole => has_steps(whole, plan, assets, place))
+
+    spec before = block
     for j, step in assets[i].steps() {
+      invariant block.size == plan.steps_at(assets, place) + 12 * j
+      invariant adds(before, block, whole => every k in 0..j {
+        has_step(whole, plan, assets, place, k)
+      })
+
       target_offset = plan.asset_offsets[plan.targets[i][j]]
       put_fields(edit block, [u32(Int(step.kind)), target_offset, step.hold_ms])
     }
@@ -248,7 +345,18 @@ fn put_steps(edit block: List<u8>, plan: Plan, assets: [Asset]) {
 }
 
 fn put_index(edit block: List<u8>, plan: Plan, assets: [Asset]) {
+  proved require plan.is_for(assets), block.size == plan.directory.starts[6]
+  claim block.size == plan.directory.block_size
+  claim adds(old block, block, whole => every i in 0..assets.size {
+    has_entry(whole, plan, assets, i)
+  })
+
+  claim never panics
+
   for i, asset in assets {
+    invariant block.size == plan.directory.starts[6] + 12 * i
+    invariant adds(old block, block, whole => every k in 0..i { has_entry(whole, plan, assets, k) })
+
     put_fields(edit block, [plan.name_offset(i), u32(Int(asset.kind())), plan.asset_offsets[i]])
   }
 }
