@@ -14,6 +14,8 @@ import ./src/verifying
 export fn bake(assets: [Asset]) -> List<u8> fails BadAssets {
   claim succeeds == asset_rules.can_be_baked(assets)
   claim if succeeds { format_rules.is_well_formed(result) }
+  claim never panics
+  claim terminates
 
   baking.bake(assets)
 }

@@ -1,10 +1,10 @@
 // Lays assets out as a block.
 
-part proofs/acceptance, proofs/planning, proofs/writing
+part proofs/acceptance, proofs/planning, proofs/writing, proofs/well_formed
 
 import ./asset_rules as rules { file_of, kind_of, steps_of }
 import ./assets { Asset, BadAssets }
-import ./format_rules { word }
+import ./format_rules { text_of, word }
 import ./layout { Kind, Table }
 import ./nesting
 import ./strings { Strings }
@@ -55,10 +55,13 @@ fn lay_out(assets: [Asset]) -> List<u8> fails BadAssets {
   proved require assets.strictly_sorted((a, b) => a.name < b.name)
   claim succeeds == rules.can_be_baked(assets)
   claim if succeeds { format_rules.is_well_formed(result) }
+  claim never panics
 
-  block = write(Plan.of(assets), assets)
+  plan = Plan.of(assets)
+  block = write(plan, assets)
+  proof followed_plan_is_well_formed(block, plan, assets)
 
-  // This adds a few percent to the time, and means that a slip above can't ship a bad block.
+  // This is proved to pass. It adds a few percent to the time, and covers a build without proofs.
   verifying.verify(block) catch bad { panic("baking made a block whose {bad}") }
   block
 }
