@@ -6,6 +6,7 @@ import ./src/asset_rules
 import ./src/assets { Asset, BadAssets }
 import ./src/bad_field { BadField }
 import ./src/baking
+import ./src/content_rules
 import ./src/field_rules
 import ./src/format_rules
 import ./src/verifying
@@ -14,6 +15,8 @@ import ./src/verifying
 export fn bake(assets: [Asset]) -> List<u8> fails BadAssets {
   claim succeeds == asset_rules.can_be_baked(assets)
   claim if succeeds { format_rules.is_well_formed(result) }
+  claim if succeeds { content_rules.holds_just(result, assets) }
+  claim if succeeds { result.size == asset_rules.block_size(assets) }
   claim never panics
   claim terminates
 

@@ -1,9 +1,10 @@
 // Lays assets out as a block.
 
-part proofs/acceptance, proofs/planning, proofs/writing, proofs/well_formed
+part proofs/acceptance, proofs/planning, proofs/writing, proofs/well_formed, proofs/contents
 
 import ./asset_rules as rules { file_of, kind_of, steps_of }
 import ./assets { Asset, BadAssets }
+import ./content_rules
 import ./format_rules { text_of, word }
 import ./layout { Kind, Table }
 import ./nesting
@@ -12,10 +13,14 @@ import ./verifying
 
 pub fn bake(assets: [Asset]) -> List<u8> fails BadAssets {
   claim succeeds == rules.can_be_baked(assets)
+  claim if succeeds { content_rules.holds_just(result, assets) }
+  claim if succeeds { result.size == rules.block_size(assets) }
 
   sorted = in_name_order(assets)
   proof rules_ignore_order(sorted, assets)
-  lay_out(sorted)
+  block = lay_out(sorted)
+  proof contents_ignore_order(block, sorted, assets)
+  block
 }
 
 // No two names tie, so the result holds no trace of the caller's order.
@@ -55,11 +60,14 @@ fn lay_out(assets: [Asset]) -> List<u8> fails BadAssets {
   proved require assets.strictly_sorted((a, b) => a.name < b.name)
   claim succeeds == rules.can_be_baked(assets)
   claim if succeeds { format_rules.is_well_formed(result) }
+  claim if succeeds { content_rules.holds_just(result, assets) }
+  claim if succeeds { result.size == rules.block_size(assets) }
   claim never panics
 
   plan = Plan.of(assets)
   block = write(plan, assets)
   proof followed_plan_is_well_formed(block, plan, assets)
+  proof followed_plan_holds_assets(block, plan, assets)
 
   // This is proved to pass. It adds a few percent to the time, and covers a build without proofs.
   verifying.verify(block) catch bad { panic("baking made a block whose {bad}") }
