@@ -1,10 +1,27 @@
-// What a game can rely on in an approved block. These laws are worded by what a reader does, and
-// not by what the verifier tests, so they'd catch a check that both it and the format left out.
+// What a game can rely on in the two calls that it makes. The laws about approved blocks are worded
+// by what a reader does, and not by what the verifier tests, so they'd catch a check that both it
+// and the format left out.
 
-import ./baked { verify }
+import ./baked { bake, verify }
+import ./src/assets { Asset }
 import ./src/bad_field { BadField }
+import ./src/baking
 import ./src/field_rules { is_first_bad_field }
 import ./src/format_rules as rules { Part, bytes_for, count, is_record, row, text_of, word }
+
+// The same assets bake to identical bytes in any order, or else are refused in the same way.
+pub proof fn order_is_ignored(a: [Asset], b: [Asset]) {
+  require is_permutation(a, b)
+  claim if bake(a) returns block { bake(b) returns other and other == block }
+  claim if bake(a) fails problem { bake(b) fails other and other == problem }
+
+  baking.order_is_ignored(a, b)
+}
+
+// So all the laws below hold of a baked block too.
+pub proof fn baked_blocks_are_approved(assets: [Asset]) {
+  claim if bake(assets) returns block { verify(block) succeeds }
+}
 
 // Just one path fits the definition of a first bad field, so `verify` has no choice of answer.
 pub proof fn first_bad_field_is_unique(block: [u8], a: BadField, b: BadField) {
@@ -187,6 +204,15 @@ pub proof fn index_is_sorted(block: [u8], i: Int, j: Int) {
   first = (word(block, row(block, :index, i)) - 68) / 8
   second = (word(block, row(block, :index, j)) - 68) / 8
   strings_rise(block, first, second)
+}
+
+// No text is stored twice.
+pub proof fn strings_are_distinct(block: [u8], i: Int, j: Int) {
+  require verify(block) succeeds
+  require 0 <= i < j < count(block, :strings)
+  claim text_of(block, row(block, :strings, i)) != text_of(block, row(block, :strings, j))
+
+  strings_rise(block, i, j)
 }
 
 // Every sprite, sound and animation is in the index, under its own name.

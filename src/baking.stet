@@ -1,6 +1,11 @@
 // Lays assets out as a block.
 
-part proofs/acceptance, proofs/planning, proofs/writing, proofs/well_formed, proofs/contents
+part proofs/acceptance
+part proofs/planning
+part proofs/writing
+part proofs/well_formed
+part proofs/contents
+part proofs/duplicates
 
 import ./asset_rules as rules { file_of, kind_of, steps_of }
 import ./assets { Asset, BadAssets }
@@ -28,25 +33,33 @@ fn in_name_order(assets: [Asset]) -> List<Asset> fails BadAssets {
   claim succeeds == assets.all_distinct(asset => asset.name)
   claim if succeeds { is_permutation(result, assets) }
   claim if succeeds { result.strictly_sorted((a, b) => a.name < b.name) }
+  claim if fails problem {
+    problem is :duplicate_name(text) and any asset in assets {
+      is_least_duplicate(assets, asset.name) and text == asset.name.utf8_lossy()
+    }
+  }
 
   sorted = assets.sorted_by(asset => asset.name)
   proof permutation_distinct(sorted, assets, asset => asset.name)
   for i in 1..sorted.size {
+    invariant every k in 1..i { sorted[k - 1].name != sorted[k].name }
+
     name = sorted[i].name
-    if name == sorted[i - 1].name { fail :duplicate_name(name.utf8_lossy()) }
+    if name == sorted[i - 1].name {
+      proof first_duplicate_is_least(sorted, i)
+      proof duplicates_ignore_order(sorted, assets)
+      fail :duplicate_name(name.utf8_lossy())
+    }
   }
 
   sorted
 }
 
-// Assets that bake in one order aren't refused in another, and give identical bytes.
+// The same assets give identical bytes in any order, or else the same refusal.
 pub proof fn order_is_ignored(a: [Asset], b: [Asset]) {
   require is_permutation(a, b)
-  claim if bake(a) returns first {
-    if bake(b) returns second { first == second }
-  }
-
-  claim if bake(a) returns _ { not (bake(b) fails _) }
+  claim if bake(a) returns block { bake(b) returns other and other == block }
+  claim if bake(a) fails problem { bake(b) fails other and other == problem }
 
   permutation_distinct(a, b, asset => asset.name)
   if in_name_order(a) returns first {
@@ -54,6 +67,8 @@ pub proof fn order_is_ignored(a: [Asset], b: [Asset]) {
       permutation_sorted(first, second, (x, y) => x.name < y.name)
     }
   }
+
+  duplicates_ignore_order(a, b)
 }
 
 fn lay_out(assets: [Asset]) -> List<u8> fails BadAssets {
