@@ -3,9 +3,10 @@
 
 import random
 import ../baked { bake, verify }
-import ../src/assets { Asset }
+import ../src/assets { Asset, Step, StepOf }
+import ../src/layout { Kind }
 import ../src/samples { animation, play }
-import ./drafts { Draft, mended, with_assets }
+import ./drafts { Draft, DraftStep, Word, mended, with_assets }
 
 fn word(block: [u8], at: Int) -> Int { block.load_le32(at) }
 
@@ -76,6 +77,57 @@ test "the order changes neither a block nor a refusal" (drafts: List<Draft>, see
     var shuffled = copy original
     rng.shuffle(edit shuffled)
     expect outcome(shuffled) == outcome(original)
+  }
+}
+
+fn step_at(assets: [Asset], place: StepOf) -> Step {
+  asset = assets.first_where(each => each.name == place.animation) else panic("no such animation")
+  :animation(steps) = asset.content else panic("that isn't an animation")
+  steps[place.step]
+}
+
+// Whether this step plays that animation, within this many levels.
+fn leads_back(assets: [Asset], step: Step, name: [u8], levels: Int) -> Bool {
+  if levels == 0 or step.kind != :animation { return false }
+  step.target == name or assets.any(asset => {
+    asset.name == step.target
+      and asset.steps().any(next => leads_back(assets, next, name, levels - 1))
+  })
+}
+
+fn expect_a_true_refusal(assets: [Asset]) {
+  _ = bake(assets) catch problem {
+    match problem {
+      :duplicate_name(name) => { expect assets.count(asset => asset.name == name) > 1 }
+      :unknown_target(place) => {
+        expect assets.all(asset => asset.name != step_at(assets, place).target)
+      }
+      :wrong_kind(place) => {
+        step = step_at(assets, place)
+        expect assets.any(asset => asset.name == step.target and asset.kind() != step.kind)
+      }
+      :contains_itself(place) => {
+        expect leads_back(assets, step_at(assets, place), place.animation, assets.size)
+      }
+      else => panic("drafts are small, and their texts are good")
+    }
+  }
+}
+
+// Raw drafts nearly always have an early fault, so this also puts one stray step among good ones.
+test "a refusal names a real fault" (drafts: List<Draft>, chosen: u8, place: u8) {
+  with_assets(drafts, expect_a_true_refusal)
+
+  good = mended(drafts)
+  if good.is_empty() { return }
+  i = Int(chosen) % good.size
+  for kind in Kind.all {
+    for target in Word.all {
+      var changed = copy good, steps = copy good[i].steps.first_items(3)
+      steps.insert(Int(place) % (steps.size + 1), DraftStep { kind, target, hold_ms: 0 })
+      changed[i] = Draft { ..good[i], kind: :animation, steps }
+      with_assets(changed, expect_a_true_refusal)
+    }
   }
 }
 
