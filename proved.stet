@@ -131,7 +131,6 @@ proof fn chains_go_backward(block: [u8], chain: [Int], steps: [Int], length: Int
     chains_go_backward(block, chain, steps, length - 1)
     outer = chain[length - 1]
     prove rules.is_good_animation(block, (outer - rules.start(block, :animations)) / 12)
-    prove rules.is_good_step(block, outer, steps[length - 1])
   }
 }
 
@@ -229,7 +228,6 @@ pub proof fn index_has_every_asset(block: [u8], asset: Int) {
 
   total = count(block, :index)
   entries = range_list(0, total)
-  prove every i in 0..total { 0 <= indexed_number(block, i) < total }
 
   prove every j in 0..total {
     every i in 0..j { indexed_number(block, i) != indexed_number(block, j) }
@@ -283,7 +281,6 @@ proof fn entries_differ(block: [u8], i: Int, j: Int) {
 
   // Each entry has its asset's name, and their names differ.
   entry_has_asset(block, i)
-  entry_has_asset(block, j)
   name_offsets_rise(block, i, j)
   numbers_differ(block, indexed_asset(block, i), indexed_asset(block, j))
 }

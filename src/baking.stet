@@ -68,6 +68,7 @@ pub proof fn order_is_ignored(a: [Asset], b: [Asset]) {
     }
   }
 
+  // If names repeat, either order is refused for the least of those.
   duplicates_ignore_order(a, b)
 }
 
@@ -126,9 +127,6 @@ fn Directory.of(needed: Counts) -> Directory fails BadAssets {
   var starts = [0; 7], counts = [0; 7], end = layout.header_size
   for i, table in Table.all {
     invariant end == tables_end(needed, i) and end <= layout.max_block_size
-    invariant every k in 0..i {
-      starts[k] == tables_end(needed, k) and counts[k] == needed[k]
-    }
 
     if needed[i] > (layout.max_block_size - end) / table.record_size { fail :too_large }
     (starts[i], counts[i]) = (end, Int(needed[i]))
@@ -154,6 +152,8 @@ fn place_assets(assets: [Asset], order: [Size], directory: Directory) -> List<u3
     invariant placed[2] == rows_before(assets, order, place, :sprite)
     invariant placed[3] == rows_before(assets, order, place, :sound)
     invariant placed[4] == rows_before(assets, order, place, :animation)
+
+    // No asset comes twice, so those that are placed keep their offsets.
     invariant are_placed(assets, order, directory, offsets, place)
 
     table = assets[i].kind().home
@@ -220,7 +220,9 @@ fn write(plan: Plan, assets: [Asset]) -> List<u8> {
   put_animations(edit block, plan, assets)
   put_steps(edit block, plan, assets)
   put_index(edit block, plan, assets)
-  prove begins(block, block) by { unfold begins(block, block) }
+
+  // This block is itself one of the whole ones that the writers' claims are about.
+  prove begins(block, block)
   block
 }
 
@@ -265,9 +267,10 @@ fn put_strings(edit block: List<u8>, plan: Plan) {
   var text_offset = Int(plan.directory.offset(:text, 0))
   for rank, text in plan.strings.sorted {
     invariant block.size == 68 + 8 * rank and text_offset == plan.text_at(rank)
+
+    // The strings so far are written.
     invariant adds(old block, block, whole => every k in 0..rank { has_string(whole, plan, k) })
 
-    prove plan.text_at(rank + 1) <= plan.text_at(count)
     put_fields(edit block, [u32(text_offset), u32(text.size)])
     text_offset += layout.padded_size(text.size)
   }
@@ -280,12 +283,7 @@ fn put_texts(edit block: List<u8>, plan: Plan) {
   claim adds(old block, block, whole => every rank in 0..count { has_text(whole, plan, rank) })
   claim never panics
 
-  for rank, text in plan.strings.sorted {
-    invariant block.size == plan.text_at(rank)
-    invariant adds(old block, block, whole => every k in 0..rank { has_text(whole, plan, k) })
-
-    put_padded(edit block, text)
-  }
+  for text in plan.strings.sorted { put_padded(edit block, text) }
 }
 
 fn put_padded(edit block: List<u8>, text: [u8]) {
@@ -337,6 +335,8 @@ fn put_animations(edit block: List<u8>, plan: Plan, assets: [Asset]) {
   for place, i in plan.order {
     invariant steps_so_far == steps_before(assets, plan.order, place)
     invariant block.size == plan.directory.row_at(assets, plan.order, place, :animation)
+
+    // The animations so far are written.
     invariant adds(old block, block, whole => has_records(whole, plan, assets, place, :animation))
 
     :animation(steps) = assets[i].content else continue
@@ -381,7 +381,6 @@ fn put_index(edit block: List<u8>, plan: Plan, assets: [Asset]) {
 
   for i, asset in assets {
     invariant block.size == plan.directory.starts[6] + 12 * i
-    invariant adds(old block, block, whole => every k in 0..i { has_entry(whole, plan, assets, k) })
 
     put_fields(edit block, [plan.name_offset(i), u32(Int(asset.kind())), plan.asset_offsets[i]])
   }

@@ -91,10 +91,14 @@ pub fn inner_first(assets: [Asset], targets: [List<Size>]) -> List<Size> fails B
   spec var places: List<Int> = range_list(0, assets.size)
   for root in 0..assets.size {
     invariant path.is_empty() and marks.size == assets.size and places.size == assets.size
-    invariant has_placed(assets, targets, marks, places, order)
+
+    // Between searches nothing is open, and the earlier roots are placed.
     invariant every asset, mark in marks {
       mark is not :open and (asset >= root or mark is :placed)
     }
+
+    // What's placed comes after all that it plays.
+    invariant has_placed(assets, targets, marks, places, order)
 
     if marks[root] is :unseen {
       spec places[root] = 0
@@ -102,7 +106,6 @@ pub fn inner_first(assets: [Asset], targets: [List<Size>]) -> List<Size> fails B
     }
 
     while path.pop() is some(visit) {
-      invariant marks.size == assets.size and places.size == assets.size
       invariant has_placed(assets, targets, marks, places, order)
       invariant is_path(assets, targets, marks, places, path)
       invariant has_followed(assets, targets, marks, path)

@@ -221,6 +221,8 @@ fn check_animations(block: [u8], tables: Tables) fails BadField {
   var start = tables.steps.start
   for i in 0..tables.animations.count {
     invariant start == rules.steps_end(block, i)
+
+    // The next step is a record of its table, or else that table's end.
     invariant tables.steps.start <= start <= tables.steps.end
       and (start - tables.steps.start) % 12 == 0
 
@@ -241,7 +243,6 @@ fn check_animations(block: [u8], tables: Tables) fails BadField {
 
     for j in 0..count {
       invariant every k in 0..j { rules.is_good_step(block, at, k) }
-      invariant 12 * cost.steps() <= 12 * (i + 1 + j) + start - tables.steps.start
 
       // The same goes for this step.
       prove if rules.is_good_animation(block, i) { rules.is_good_step(block, at, j) }

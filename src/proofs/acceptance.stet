@@ -65,11 +65,7 @@ proof fn texts_take_the_same_room(assets: [Asset], a: [[u8]], b: [[u8]]) {
   require rules.are_texts_of(assets, a), rules.are_texts_of(assets, b)
   claim a.sum(rules.bytes_for_text) == b.sum(rules.bytes_for_text)
 
-  prove every text in a { b.has(text) }
-  prove every text in b { a.has(text) }
   prove is_permutation(a, b)
-
-  permutation_sum(a, b, rules.bytes_for_text)
 }
 
 proof fn rules_ignore_order(a: [Asset], b: [Asset]) {
@@ -78,7 +74,6 @@ proof fn rules_ignore_order(a: [Asset], b: [Asset]) {
   claim rules.block_size(a) == rules.block_size(b)
 
   permutation_distinct(a, b, asset => asset.name)
-  permutation_sum(a, b, rules.bytes_for_asset)
   rules_go_by_members(a, b)
   rules_go_by_members(b, a)
   texts_take_the_same_room(b, rules.texts_of(a), rules.texts_of(b))
@@ -89,11 +84,7 @@ proof fn rules_go_by_members(a: [Asset], b: [Asset]) {
   require every asset in b { a.has(asset) }
   claim if rules.has_good_texts(a) { rules.has_good_texts(b) }
   claim if rules.has_good_targets(a) { rules.has_good_targets(b) }
-  claim if rules.has_cycle(a) { rules.has_cycle(b) } by {
-    prove every chain: rules.Chain {
-      if rules.is_cycle(a, chain) { rules.is_cycle(b, chain) }
-    }
-  }
+  claim if rules.has_cycle(a) { rules.has_cycle(b) }
 
   claim rules.are_texts_of(b, rules.texts_of(a))
 }

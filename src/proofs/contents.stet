@@ -6,7 +6,6 @@ proof fn followed_plan_holds_assets(block: [u8], plan: Plan, assets: [Asset]) {
   require follows(block, plan, assets)
   claim content_rules.holds_just(block, assets)
 
-  header_is_good(block, plan, assets)
   prove every i, asset in assets { content_rules.is_entry_for(block, i, asset) } by {
     entry_is_for_its_asset(block, plan, assets, i)
   }
@@ -56,6 +55,5 @@ proof fn contents_ignore_order(block: [u8], a: [Asset], b: [Asset]) {
   require is_permutation(a, b), content_rules.holds_just(block, a)
   claim content_rules.holds_just(block, b)
 
-  permutation_size(a, b)
   permutation_has_same_items(a, b)
 }

@@ -23,27 +23,13 @@ proof fn first_duplicate_is_least(sorted: [Asset], i: Int) {
   prove every k, asset in sorted {
     if asset.name < sorted[i].name { not is_duplicate(sorted, asset.name) }
   } by {
-    if asset.name < sorted[i].name {
-      prove k < i - 1 and asset.name < sorted[k + 1].name
-      prove k == 0 or sorted[k - 1].name < asset.name
-      lone_name_is_no_duplicate(sorted, k)
-    }
+    if asset.name < sorted[i].name { prove k < i - 1 and asset.name < sorted[k + 1].name }
   }
-}
-
-proof fn lone_name_is_no_duplicate(assets: [Asset], k: Int) {
-  require 0 <= k < assets.size, every j, asset in assets { j == k or asset.name != assets[k].name }
-  claim not is_duplicate(assets, assets[k].name)
 }
 
 proof fn duplicates_ignore_order(a: [Asset], b: [Asset]) {
   require is_permutation(a, b)
   claim every asset in a {
     b.has(asset) and is_least_duplicate(a, asset.name) == is_least_duplicate(b, asset.name)
-  }
-
-  permutation_has_same_items(a, b)
-  prove every asset in a { is_duplicate(a, asset.name) == is_duplicate(b, asset.name) } by {
-    permutation_filter(a, b, other => other.name == asset.name)
   }
 }

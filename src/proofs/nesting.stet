@@ -92,19 +92,9 @@ proof fn path_closes_a_cycle(assets: [Asset], targets: [List<Size>], path: [Visi
   claim rules.has_cycle(assets)
 
   animations = path.map(visit => assets[visit.asset])
-  prove every k in 1..path.size { rules.plays(animations[k - 1], animations[k]) } by {
-    waiting_is_playing(assets, targets, path[k - 1], path[k].asset)
-  }
+  prove every k in 1..path.size { rules.plays(animations[k - 1], animations[k]) }
 
-  waiting_is_playing(assets, targets, path[path.size - 1], path[0].asset)
   prove rules.is_cycle(assets, rules.Chain { animations })
-}
-
-proof fn waiting_is_playing(assets: [Asset], targets: [List<Size>], visit: Visit, inner: Int) {
-  require are_targets(assets, targets), waits_for(assets, targets, visit, inner)
-  claim rules.plays(assets[visit.asset], assets[inner])
-
-  prove rules.is_target(steps_of(assets[visit.asset])[visit.next_step - 1], assets[inner])
 }
 
 proof fn order_is_complete(
@@ -117,11 +107,6 @@ proof fn order_is_complete(
   require targets.size == assets.size, marks.size == assets.size, places.size == assets.size
   require has_placed(assets, targets, marks, places, order), every mark in marks { mark is :placed }
   claim is_inner_first(assets, targets, order)
-
-  prove every asset in 0..assets.size { marks[asset] is :placed }
-  prove every asset in 0..assets.size { place_of(order, asset) == places[asset] } by {
-    unfold place_of(order, asset)
-  }
 
   pigeonhole_in_range(order, each => Int(each), 0, assets.size)
   pigeonhole_in_range(places, place => place, 0, order.size)
@@ -143,6 +128,7 @@ proof fn ordered_assets_have_no_cycle(assets: [Asset], targets: [List<Size>], or
       }
     }
 
+    // The step that closes the cycle would put its first animation before itself.
     inner_is_earlier(assets, targets, order, animations[animations.size - 1], animations[0])
   }
 }
@@ -163,13 +149,4 @@ proof fn inner_is_earlier(
   require are_targets(assets, targets), is_inner_first(assets, targets, order)
   require assets.has(outer), rules.plays(outer, inner)
   claim place_by_name(assets, order, inner) < place_by_name(assets, order, outer)
-
-  unfold place_by_name(assets, order, inner)
-  unfold place_by_name(assets, order, outer)
-  i = assets.find_where(each => each.name == outer.name) else -1
-  prove 0 <= i < assets.size and assets[i] == outer
-  j = steps_of(outer).find_where(step => step.kind is :animation and rules.is_target(step, inner))
-    else -1
-  prove 0 <= j < targets[i].size and rules.is_target(steps_of(outer)[j], assets[targets[i][j]])
-  prove assets.find_where(each => each.name == inner.name) == targets[i][j]
 }

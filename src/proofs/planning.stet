@@ -93,10 +93,6 @@ proof fn order_keeps_counts(assets: [Asset], targets: [List<Size>], order: [Size
 
   positions = order.map(asset => Int(asset))
   all = range_list(0, assets.size)
-  prove positions.all_distinct(asset => asset)
-  prove every asset in all { positions.has(asset) } by {
-    prove positions[nesting.place_of(order, asset)] == asset
-  }
 
   prove every asset in positions { all.has(asset) } by { prove all[asset] == asset }
   same_members_permute(positions, all)

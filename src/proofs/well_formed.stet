@@ -42,15 +42,12 @@ proof fn texts_end_as_planned(block: [u8], plan: Plan, assets: [Asset], n: Int) 
   require follows(block, plan, assets), 0 <= n <= plan.strings.sorted.size
   claim format_rules.texts_end(block, n) == plan.text_at(n)
 
-  header_is_good(block, plan, assets)
   if n > 0 { prove has_string(block, plan, n - 1) }
 }
 
 proof fn string_has_its_text(block: [u8], plan: Plan, assets: [Asset], rank: Int) {
   require follows(block, plan, assets), 0 <= rank < plan.strings.sorted.size
   claim text_of(block, 68 + 8 * rank) == plan.strings.sorted[rank]
-
-  prove has_string(block, plan, rank) and has_text(block, plan, rank)
 }
 
 proof fn string_is_good(block: [u8], plan: Plan, assets: [Asset], rank: Int) {
@@ -128,7 +125,6 @@ proof fn animations_are_good(block: [u8], plan: Plan, assets: [Asset], n: Int) {
 
   decreases n
 
-  header_is_good(block, plan, assets)
   if n > 0 {
     animations_are_good(block, plan, assets, n - 1)
     if is_of_kind(assets, plan.order[n - 1], :animation) {
