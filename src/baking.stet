@@ -108,8 +108,14 @@ fn record_counts(assets: [Asset], strings: Strings) -> Counts {
     strings.sorted.sum(text => i128(layout.padded_size(text.size) / layout.word_size))
   counts[Int(Table.steps)] = assets.sum(asset => i128(asset.steps().size))
   counts[Int(Table.index)] = assets.size
-  for kind in Kind.all {
-    counts[Int(kind.home)] = assets.count(asset => asset.kind() == kind)
+  spec others = counts
+  for i, asset in assets {
+    invariant every k in [0, 1, 5, 6] { counts[k] == others[k] }
+    invariant counts[2] == count_of_kind(assets[..i], :sprite)
+    invariant counts[3] == count_of_kind(assets[..i], :sound)
+    invariant counts[4] == count_of_kind(assets[..i], :animation)
+
+    counts[Int(asset.kind().home)] += 1
   }
 
   counts
