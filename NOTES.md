@@ -11,10 +11,10 @@ SPEC.md is a brief, so these were decided without the owner.
 ## Rules that must always hold
 1. In an approved block, every offset that the game can reach is aligned, lies inside the block and leads to the right kind of record.
 2. No animation in an approved block contains itself, directly or through others, and none that does can be baked.
-3. No block, however hostile, makes the verifier crash, hang or use up memory.
+3. No block, however hostile, makes the verifier crash, hang or use up memory, and its work is linear in the block's size.
 4. A refusal names the first bad field, and a block that has no bad field is approved.
 5. The same assets bake to identical bytes in any input order.
-6. A baked block is approved, and holds just the assets that went in, with each string stored once.
+6. Assets are baked unless two have one name, a name or a file isn't UTF-8 or has a zero byte, a step names no asset of its kind, an animation contains itself, or the block would take 4 GiB or more. A baked block is approved, and holds just the assets that went in, with each string stored once.
 7. A binary search of an approved block's index finds each asset by its name.
 
 ## Other rules

@@ -55,17 +55,23 @@ For any bytes at all:
 - An approved block's index is in strictly rising order of names, and has every asset under its own name.
 
 For any assets:
-- If they bake in one order, no other order is refused or gives different bytes.
+- `bake` accepts them exactly when their names differ, their names and files are UTF-8 with no zero byte, each step names an asset of its kind, no animation contains itself, and the block would be under 4 GiB. src/asset_rules.stet states that.
+- `bake` always ends and never panics, so none of its own checks can stop it.
+- A baked block is approved, and holds just what went in, as src/content_rules.stet states it. It has each asset once, with all of its fields and its steps in order. It has no other record, and no string that's unused or stored twice.
+- Any other order of the same assets gives identical bytes, or else the same refusal.
 
-The laws about approved blocks are in proved.stet.
+These are about the two exported functions. Their claims are in baked.stet, and the laws that follow from those are in proved.stet. The proofs stop at the C interface, so they don't cover the headers in cpp/, and they leave out running out of memory.
 
 ## What's checked at run time
-`bake` verifies each block before it returns it. Its indexes and sums are checked as it runs too. If one of those checks fails, or memory runs out, the C++ `bake` returns an error. The C++ `verify` also checks that the block's address is aligned.
+- `bake` still verifies each block before it returns it, though that's proved to pass.
+- If memory runs out, the C++ `bake` returns an error. It also refuses a step whose `Kind` isn't one of the three.
+- The C++ `verify` checks that the block's address is aligned.
 
 ## What's only tested
-- The text of a refusal. Its path is compared with a plain verifier's, on every flipped bit of a sample, on every offset in each of its words, and on generated damage. Each reason has an example.
-- That a baked block holds just what went in, and that `bake` refuses just what it should, including on every graph of four animations.
-- The C++ headers. They read thousands of damaged but approved blocks under the address and undefined-behavior sanitizers.
+- The text of `verify`'s refusal. Its path is compared with a plain verifier's, on every flipped bit of a sample, on every offset in each of its words, and on generated damage. Each reason has an example.
+- That the fault which `bake` reports is one that the assets have, and how that reads. It's tried on examples, on generated assets and on every graph of four animations.
+- The order of the records in a baked block, which FORMAT.md gives under "What baking chooses". Two blocks are worked by hand.
+- The C++ headers, including the binary search in `find`. Every bit of every number is sent through them and back, and they read thousands of damaged but approved blocks under the address and undefined-behavior sanitizers.
 - Real time. cpp/scale.cpp makes four shapes of table 100 times as large, and fails if baking or verifying then takes over 15 times as long for each byte. It measured these, on one core:
 
 | Assets | Block | Bake | Verify |
@@ -74,3 +80,5 @@ The laws about approved blocks are in proved.stet.
 | 1,000,000 | 86 MB | 1.1 s | 26 ms |
 | 1,000,000 animations, each inside the last | 72 MB | 0.9 s | 25 ms |
 | The largest block, of 358 million steps | 4.3 GB | 14 s | 1.4 s |
+
+The last row takes 8 GB of memory, so the tests leave it out. To run it, use `sh test/hosts.sh` and then `dist/test/scale --largest`.
