@@ -147,6 +147,12 @@ proof fn animation_is_good(block: [u8], plan: Plan, assets: [Asset], place: Int)
   prove has_record(block, plan, assets, place, :animation)
   prove plan.steps_at(assets, place + 1) <= plan.steps_at(assets, plan.order.size)
   at = plan.directory.row_at(assets, plan.order, place, :animation)
+
+  // Its name is one of the strings, and its steps start at a record of their table or at its end.
+  prove plan.strings.has(assets[plan.order[place]].name) and format_rules.links_to_string(block, at)
+  prove format_rules.is_record(block, :steps, word(block, at + 4))
+    or word(block, at + 4) == format_rules.end(block, :steps)
+
   prove every j in 0..step_count(assets, plan.order[place]) {
     format_rules.is_good_step(block, at, j)
   } by {
