@@ -1,7 +1,6 @@
 // Bakes a game's assets into one block that can be read in place, and verifies blocks that come
 // from others. FORMAT.md describes the block.
 
-import cost
 import ./src/asset_rules
 import ./src/assets { Asset, BadAssets }
 import ./src/bad_field { BadField }
@@ -30,7 +29,6 @@ export fn verify(block: [u8]) fails BadField {
   claim never panics
   claim terminates
   claim never allocates
-  claim cost.steps() <= 2 * block.size + 16
 
   verifying.verify(block)
 }

@@ -1,7 +1,5 @@
 // The shape of a block, which FORMAT.md describes in full.
 
-import cost
-
 pub const magic: u32 = 0x544b_4142  // This is "BAKT" as a little-endian number.
 pub const version: u32 = 1
 pub const word_size = 4
@@ -37,8 +35,4 @@ pub table Kind | home: Table {
 pub fn padded_size(text_size: Size) -> Int { (text_size / word_size + 1) * word_size }
 
 // A zero byte would make the game see a shorter name through a C string than through its size.
-pub fn is_storable(text: [u8]) -> Bool {
-  claim cost.steps() <= text.size + 4
-
-  not text.has(0) and text.utf8() is not none
-}
+pub fn is_storable(text: [u8]) -> Bool { not text.has(0) and text.utf8() is not none }

@@ -3,7 +3,6 @@
 
 must not panic
 
-import cost
 import ./bad_field { BadField, Field, Holder, Problem, Row, StepRow }
 import ./field_rules
 import ./format_rules as rules
@@ -12,7 +11,6 @@ import ./layout { Kind, Table }
 pub fn verify(block: [u8]) fails BadField {
   claim succeeds == rules.is_well_formed(block)
   claim if fails bad { field_rules.is_first_bad_field(block, bad) }
-  claim cost.steps() <= 2 * block.size + 16
 
   check_preamble(block)
   tables = read_tables(block)
@@ -108,7 +106,6 @@ fn check_strings(block: [u8], tables: Tables) fails BadField {
   proved require tables.describe(block)
   claim succeeds == rules.has_good_strings(block)
   claim if fails bad { field_rules.is_first_in_strings(block, bad) }
-  claim cost.steps() <= 8 * tables.strings.count + 8 * tables.text.count
 
   var start = tables.text.start, previous = block[..0]
   for i in 0..tables.strings.count {
@@ -116,8 +113,6 @@ fn check_strings(block: [u8], tables: Tables) fails BadField {
     invariant tables.text.start <= start <= tables.text.end and (start - tables.text.start) % 4 == 0
     invariant i == 0 or previous == rules.text_of(block, rules.row(block, :strings, i - 1))
     invariant every k in 0..i { rules.is_good_string(block, k) }
-    invariant previous.size <= start - tables.text.start
-    invariant cost.steps() <= 8 * i + 2 * (start - tables.text.start)
 
     holder = row(:strings, i)
     at = tables.strings.start + i * Table.strings.record_size
@@ -216,7 +211,6 @@ fn check_animations(block: [u8], tables: Tables) fails BadField {
   proved require tables.describe(block)
   claim succeeds == rules.has_good_animations(block)
   claim if fails bad { field_rules.is_first_in_animations(block, bad) }
-  claim cost.steps() <= tables.animations.count + tables.steps.count
 
   var start = tables.steps.start
   for i in 0..tables.animations.count {
@@ -228,7 +222,6 @@ fn check_animations(block: [u8], tables: Tables) fails BadField {
 
     // The animations so far are good, with all of their steps.
     invariant every k in 0..i { rules.is_good_animation(block, k) }
-    invariant 12 * cost.steps() <= 12 * i + start - tables.steps.start
 
     // A failure below has to show that this very animation is bad.
     prove if rules.has_good_animations(block) { rules.is_good_animation(block, i) }

@@ -37,5 +37,6 @@ END
 compile tests -O1 -g -fsanitize=address,undefined -fno-sanitize-recover=all
 $out/tests
 
+# This takes seconds, but quadratic work on its largest tables could take hours.
 compile scale -O2
-$out/scale
+timeout 300 $out/scale
