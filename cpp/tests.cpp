@@ -214,6 +214,23 @@ static void baking_survives_running_out_of_memory() {
   }
 }
 
+static void refuses_a_block_with_no_memory_left() {
+  allocations_left = 0;
+  auto verdict = verify({});
+  allocations_left = -1;
+  CHECK(std::holds_alternative<BadField>(verdict));
+}
+
+// One allocation is enough to find the fault, which leaves none for its message.
+static void refuses_assets_with_no_memory_left() {
+  Assets assets;
+  for (int i = 0; i < 2; i++) assets.add_sound("twin", "", 1);
+  allocations_left = 1;
+  auto result = assets.bake();
+  allocations_left = -1;
+  CHECK(std::holds_alternative<BadAssets>(result));
+}
+
 int main() {
   baked_use_allocator(&scarce_allocator);
   reads_a_baked_block_in_place();
@@ -223,4 +240,6 @@ int main() {
   refuses_an_empty_or_misaligned_block();
   works_on_several_threads_at_once();
   baking_survives_running_out_of_memory();
+  refuses_a_block_with_no_memory_left();
+  refuses_assets_with_no_memory_left();
 }
