@@ -197,20 +197,62 @@ static const baked_Allocator scarce_allocator{
     .release = std::free,
 };
 
-static void baking_survives_running_out_of_memory() {
-  Assets assets = sample();
-  for (int i = 0; i < 5000; i++) assets.add_sound(std::to_string(i), "x.ogg", 1);
-  const Bytes expected = baked_bytes(assets);
+// Has memory run out at each of a call's allocations in turn, and returns how many it needs. Until
+// it gives its usual answer, it has to give `shortage`. The address sanitizer reports any leak.
+static long allocations_needed(auto call, std::string_view shortage) {
+  const std::string usual = call();
   for (long allowed = 0;; allowed++) {
     allocations_left = allowed;
-    auto result = assets.bake();
-    allocations_left = -1;
-    if (auto* block = std::get_if<Block>(&result)) {
-      CHECK(allowed > 0 && std::ranges::equal(block->bytes(), expected));
-      return;
-    }
+    const std::string answer = call();
+    const long unused = std::exchange(allocations_left, -1);
+    if (answer == usual) return allowed;
+    CHECK(answer == shortage && unused == 0);
+  }
+}
 
-    CHECK(std::get<BadAssets>(result).message == "baking stopped: Memory");
+static void bake_with_scarce_memory(const Assets& assets) {
+  auto block_or_message = [&] {
+    auto result = assets.bake();
+    if (auto* bad = std::get_if<BadAssets>(&result)) return bad->message;
+    auto bytes = std::get<Block>(result).bytes();
+    return std::string(reinterpret_cast<const char*>(bytes.data()), bytes.size());
+  };
+  CHECK(allocations_needed(block_or_message, "baking stopped: Memory") > 0);
+}
+
+static void baking_survives_running_out_of_memory() {
+  Assets good = sample();
+  for (int i = 0; i < 5000; i++) good.add_sound(std::to_string(i), "x.ogg", 1);
+  bake_with_scarce_memory(good);
+
+  // Between them, these have every fault but that of being too large.
+  for (const std::string& name : {"new"s, "hero"s, "bad\xff"s, std::string(100'000, 'n')}) {
+    Assets misfiled = sample();
+    misfiled.add_sound(name, "\xff", 1);
+    bake_with_scarce_memory(misfiled);
+    for (Kind kind : {Kind::sprite, Kind::sound, Kind::animation, Kind(3)}) {
+      for (const std::string& target : {name, "hero"s, "nothing"s}) {
+        Assets assets = sample();
+        assets.add_animation(name, {{kind, target, 1}});
+        bake_with_scarce_memory(assets);
+      }
+    }
+  }
+}
+
+// A good block is approved with no memory at all, and a bad one is refused however little there is.
+static void verifying_survives_running_out_of_memory() {
+  const Bytes original = baked_bytes(sample());
+  for (size_t bit = 0; bit < original.size() * 8; bit++) {
+    Bytes block = original;
+    block[bit / 8] ^= std::byte{1} << bit % 8;
+    auto answer = [&] {
+      auto verdict = verify(block);
+      auto* bad = std::get_if<BadField>(&verdict);
+      return bad ? bad->path + ": " + bad->message : "approved";
+    };
+    long needed = allocations_needed(answer, "memory: memory ran out while naming the bad field");
+    CHECK(needed == 0 || answer() != "approved");
   }
 }
 
@@ -240,6 +282,7 @@ int main() {
   refuses_an_empty_or_misaligned_block();
   works_on_several_threads_at_once();
   baking_survives_running_out_of_memory();
+  verifying_survives_running_out_of_memory();
   refuses_a_block_with_no_memory_left();
   refuses_assets_with_no_memory_left();
 }
