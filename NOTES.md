@@ -25,3 +25,4 @@ SPEC.md is a brief, so these were decided without the owner.
 - If several assets are wrong, which one `bake` reports doesn't depend on their order.
 - The "first" bad field is the first that disagrees with those checked before it. The order is the header, the strings, the sprites, the sounds, each animation with its steps, and the index. So a wrong count may be reported at the next table's offset, and space that nothing uses is reported, at the header's field for it, once that's known.
 - A block at an address that isn't a multiple of 4 is refused, with the path `address`.
+- If the library has no memory left to name a bad field, the block is still refused, with the path `memory`.

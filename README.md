@@ -47,7 +47,7 @@ The two headers in cpp/ wrap `baked_bake` and `baked_verify`, from the generated
 
 ## What's proved
 For any bytes at all:
-- `verify` approves exactly the blocks that follow FORMAT.md, as src/format_rules.stet states it. It always ends, never panics and never allocates.
+- `verify` approves exactly the blocks that follow FORMAT.md, as src/format_rules.stet states it. It always ends, never panics and never allocates. Putting its refusal into words does allocate.
 - A refusal names the first bad field, as src/field_rules.stet defines it, and only one field fits that definition. That's about the `BadField` that `verify` gives. Spelling it out as a path, and the reason in its message, are only tested.
 - In an approved block, every offset that can be followed from the header is a multiple of 4, and leads to a whole record of the right kind inside the block. No two records overlap. (An empty list's offset leads to nothing, and may be the block's end.)
 - No animation in an approved block contains itself, directly or through others.
@@ -63,7 +63,8 @@ These are about the two exported functions. Their claims are in baked.stet, and 
 
 ## What's checked at run time
 - `bake` still verifies each block before it returns it, though that's proved to pass.
-- If memory runs out, the C++ `bake` returns an error. It also refuses a step whose `Kind` isn't one of the three.
+- If the library runs out of memory, the C++ `bake` returns an error. The C++ `verify` needs none to approve a block, and if it has none to name a bad field, it refuses the block with the path `memory`. What the headers allocate themselves, such as a message's `std::string`, comes from `new`, and so may throw `std::bad_alloc`.
+- The C++ `bake` refuses a step whose `Kind` isn't one of the three.
 - The C++ `verify` checks that the block's address is aligned.
 
 ## What's only tested
@@ -71,6 +72,7 @@ These are about the two exported functions. Their claims are in baked.stet, and 
 - That the fault which `bake` reports is one that the assets have, and how that reads. It's tried on examples, on generated assets and on every graph of four animations.
 - The order of the records in a baked block, which FORMAT.md gives under "What baking chooses". Two blocks are worked by hand.
 - The C++ headers, including the binary search in `find`. Every bit of every number is sent through them and back, and they read thousands of damaged but approved blocks under the address and undefined-behavior sanitizers.
+- That both C++ calls return, and leak nothing, whichever of the library's allocations fails.
 - That the time grows in proportion to a block's size. cpp/scale.cpp makes four shapes of table 100 times as large, and fails if baking or verifying then takes over 15 times as long for each byte. It measured these, on one core:
 
 | Assets | Block | Bake | Verify |

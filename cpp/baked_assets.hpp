@@ -87,11 +87,12 @@ class [[gnu::visibility("default")]] Assets {
     detail::Heap heap(new baked_Heap{});
     baked_U8ListOrBadAssets result;
     if (baked_try_bake(heap.get(), {assets_.data(), assets_.size()}, &result) != baked_RETURNED) {
-      return BadAssets{std::string("baking stopped: ") + baked_stopped()};
+      return stopped();
     }
 
     if (result.kind != baked_U8ListOrBadAssets_ok) {
-      return BadAssets{detail::take(baked_BadAssets_message(&result.failed))};
+      auto message = detail::describe(baked_try_BadAssets_message, result.failed);
+      return message ? BadAssets{std::move(*message)} : stopped();
     }
 
     // This comes last, so that the name in its message is known to be UTF-8.
@@ -105,6 +106,8 @@ class [[gnu::visibility("default")]] Assets {
   }
 
  private:
+  static BadAssets stopped() { return {std::string("baking stopped: ") + baked_stopped()}; }
+
   baked_Bytes keep(std::string_view text) {
     const std::string& kept = texts_.emplace_back(text);
     return {reinterpret_cast<const uint8_t*>(kept.data()), kept.size()};

@@ -5,9 +5,12 @@
 #include <bit>
 #include <cstddef>
 #include <cstdint>
+#include <memory>
+#include <optional>
 #include <span>
 #include <string>
 #include <string_view>
+#include <utility>
 #include <variant>
 
 #include "baked.h"
@@ -116,11 +119,15 @@ class Table {
 };
 
 namespace detail {
-// Copies a text that the library made, and frees it.
-inline std::string take(baked_Text text) {
-  std::string copy(text.data, text.size);
-  baked_drop_Text(&text);
-  return copy;
+// Puts a refusal into words with one of the baked_try_ functions, or gives nothing if the library
+// runs out of memory. Their plain forms would abort the game.
+std::optional<std::string> describe(auto try_text, const auto& refusal) {
+  baked_Heap heap{};
+  auto free_heap = [](baked_Heap* used) { baked_free_heap(used); };
+  std::unique_ptr<baked_Heap, decltype(free_heap)> cleanup(&heap);
+  baked_Text text;
+  if (try_text(&heap, &refusal, &text) != baked_RETURNED) return std::nullopt;
+  return std::string(text.data, text.size);
 }
 }  // namespace detail
 
@@ -135,8 +142,11 @@ inline std::variant<Table, BadField> verify(std::span<const std::byte> block) {
 
   auto verdict = baked_verify({reinterpret_cast<const uint8_t*>(block.data()), block.size()});
   if (verdict.kind == baked_NothingOrBadField_ok) return Table(block.data());
-  return BadField{detail::take(baked_BadField_path(&verdict.failed)),
-                  detail::take(baked_BadField_message(&verdict.failed))};
+
+  auto path = detail::describe(baked_try_BadField_path, verdict.failed);
+  auto message = detail::describe(baked_try_BadField_message, verdict.failed);
+  if (!path || !message) return BadField{"memory", "memory ran out while naming the bad field"};
+  return BadField{std::move(*path), std::move(*message)};
 }
 
 }  // namespace baked
