@@ -34,6 +34,13 @@ diff - $out/refusal.txt <<END
 refused: animations[0].steps[0].target doesn't point to a record of the right kind
 END
 
+compile marathons -O0
+$out/marathons > $out/marathons.bin
+status=0
+timeout 20 $out/demo play $out/marathons.bin empty > /dev/null 2> $out/refusal.txt || status=$?
+test $status = 1
+echo "stopped after 100000 steps" | diff - $out/refusal.txt
+
 compile tests -O1 -g -fsanitize=address,undefined -fno-sanitize-recover=all
 $out/tests
 
