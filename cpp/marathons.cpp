@@ -1,4 +1,4 @@
-// Writes a small, good block to standard output, with an animation that nothing could play to its end.
+// Writes a good block to standard output, with animations that are too long to play.
 #include <iostream>
 
 #include "baked_assets.hpp"
@@ -18,7 +18,17 @@ static void add_marathon(Assets& assets, const std::string& name, std::vector<Na
 
 int main() {
   Assets assets;
+  assets.add_sprite("dot", "dot.png", 0, 0, 1, 1);
+  assets.add_sound("tick", "tick.ogg", 1);
+  assets.add_animation("rest", {});
   add_marathon(assets, "empty", {});
+  add_marathon(assets, "sprites", {{Kind::sprite, "dot", 1}});
+  add_marathon(assets, "sounds", {{Kind::sound, "tick", 0}});
+  add_marathon(assets, "rests", {{Kind::animation, "rest", 0xffff'ffff}});
+
+  // These are on either side of the demo's limit.
+  assets.add_animation("longest", std::vector<NamedStep>(100'000, {Kind::sprite, "dot", 1}));
+  assets.add_animation("flat", std::vector<NamedStep>(100'001, {Kind::sprite, "dot", 1}));
 
   Block block = std::get<Block>(assets.bake());
   std::cout.write(reinterpret_cast<const char*>(block.bytes().data()), std::ssize(block.bytes()));

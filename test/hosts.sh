@@ -13,6 +13,14 @@ compile() {
   c++ -std=c++20 -Wall -Wextra -Werror "$@" -I$out cpp/$name.cpp $out/libbaked.a -pthread -o $out/$name
 }
 
+# Takes a file, an animation and the message that the demo has to fail with.
+play_fails() {
+  status=0
+  timeout 20 $out/demo play "$1" "$2" 2> $out/refusal.txt || status=$?
+  test $status = 1
+  echo "$3" | diff - $out/refusal.txt >&2
+}
+
 compile demo -O2
 $out/demo bake $out/sample.bin
 $out/demo play $out/sample.bin walk > $out/timeline.txt
@@ -27,19 +35,16 @@ END
 
 # This points the first step of stride into the middle of a sprite.
 printf '\300' | dd of=$out/sample.bin bs=1 seek=276 conv=notrunc status=none
-status=0
-$out/demo play $out/sample.bin walk 2> $out/refusal.txt || status=$?
-test $status = 1
-diff - $out/refusal.txt <<END
-refused: animations[0].steps[0].target doesn't point to a record of the right kind
-END
+play_fails $out/sample.bin walk \
+  "refused: animations[0].steps[0].target doesn't point to a record of the right kind"
 
 compile marathons -O0
 $out/marathons > $out/marathons.bin
-status=0
-timeout 20 $out/demo play $out/marathons.bin empty > /dev/null 2> $out/refusal.txt || status=$?
-test $status = 1
-echo "stopped after 100000 steps" | diff - $out/refusal.txt
+for animation in empty sprites sounds rests flat; do
+  play_fails $out/marathons.bin $animation "stopped after 100000 steps" > /dev/null
+done
+$out/demo play $out/marathons.bin longest > $out/timeline.txt
+test "$(tail -n 1 $out/timeline.txt)" = "99999 ms: show dot from dot.png"
 
 compile tests -O1 -g -fsanitize=address,undefined -fno-sanitize-recover=all
 $out/tests
