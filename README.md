@@ -28,7 +28,7 @@ int main() {
 ```
 
 ## Building
-This builds the library and cpp/demo.cpp, which bakes a file, loads it and plays an animation. Put your own program in the demo's place.
+This builds the library and cpp/demo.cpp, which bakes a file, loads it and plays up to 100,000 steps of an animation. Put your own program in the demo's place.
 
     stet release baked.stet --lib c -o dist/c
     cc -O2 -c dist/c/baked_rt.c -o dist/c/rt.o

@@ -30,12 +30,16 @@ static int bake_sample(const char* path) {
   return file ? 0 : fail("can't write the file");
 }
 
-// Prints an animation's timeline. A player's animation always ends, but may be nested very deeply or
-// be very long. So this keeps its own stack, and a game would take only so many steps in each frame.
-static void play(const baked::Table& table, const baked::Animation& animation) {
+// A game would have a limit like this for each frame.
+constexpr int max_steps = 100'000;
+
+// Prints an animation's timeline, and returns whether it got to the end. A player's animation may be
+// nested very deeply or take centuries, so this keeps its own stack and counts every step.
+static bool play(const baked::Table& table, const baked::Animation& animation) {
   struct Level { std::span<const baked::Step> rest; uint32_t hold_after_ms; };
   std::vector<Level> stack{{table.steps(animation), 0}};
   uint64_t now_ms = 0;
+  int steps_taken = 0;
   while (!stack.empty()) {
     Level& level = stack.back();
     if (level.rest.empty()) {
@@ -44,6 +48,7 @@ static void play(const baked::Table& table, const baked::Animation& animation) {
       continue;
     }
 
+    if (++steps_taken > max_steps) return false;
     const baked::Step& step = level.rest.front();
     level.rest = level.rest.subspan(1);
     if (auto* inner = table.target<baked::Animation>(step)) {
@@ -59,6 +64,8 @@ static void play(const baked::Table& table, const baked::Animation& animation) {
     }
     now_ms += step.hold_ms;
   }
+
+  return true;
 }
 
 static int load_and_play(const char* path, std::string_view name) {
@@ -75,7 +82,7 @@ static int load_and_play(const char* path, std::string_view name) {
   const auto& table = std::get<baked::Table>(verdict);
   auto* animation = table.find<baked::Animation>(name);
   if (!animation) return fail("there's no animation with that name");
-  play(table, *animation);
+  if (!play(table, *animation)) return fail("stopped after " + std::to_string(max_steps) + " steps");
   return 0;
 }
 
