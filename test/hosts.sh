@@ -33,6 +33,8 @@ diff - $out/timeline.txt <<END
 360 ms: show right from hero.png
 END
 
+play_fails $out/sample.bin walk "can't write the timeline" > /dev/full
+
 # This points the first step of stride into the middle of a sprite.
 printf '\300' | dd of=$out/sample.bin bs=1 seek=276 conv=notrunc status=none
 play_fails $out/sample.bin walk \
