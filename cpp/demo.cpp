@@ -83,7 +83,7 @@ static int load_and_play(const char* path, std::string_view name) {
   auto* animation = table.find<baked::Animation>(name);
   if (!animation) return fail("there's no animation with that name");
   if (!play(table, *animation)) return fail("stopped after " + std::to_string(max_steps) + " steps");
-  return 0;
+  return std::cout.flush() ? 0 : fail("can't write the timeline");
 }
 
 int main(int argc, char** argv) {
