@@ -5,7 +5,7 @@ import random
 import ../baked { bake, verify }
 import ../src/assets { Asset, Step, StepOf }
 import ../src/layout { Kind }
-import ../src/samples { animation, play }
+import ../src/samples { animation, play, sound, sprite }
 import ./drafts { Draft, DraftStep, Word, mended, with_assets }
 
 fn word(block: [u8], at: Int) -> Int { block.load_le32(at) }
@@ -129,6 +129,20 @@ test "a refusal names a real fault" (drafts: List<Draft>, chosen: u8, place: u8)
       with_assets(changed, expect_a_true_refusal)
     }
   }
+}
+
+test "a bad name or file is blamed on the asset that has it" {
+  names = ["a", "b", "c", "d"]
+  culprit = each(0..4)
+  (byte, shown) = each((u8(0), "\0"), (u8(0xff), "\u{fffd}"))
+  spoiled = concat([names[culprit], [byte]])
+  var assets = names.map(name => sound(name))
+
+  assets[culprit] = each(sprite(spoiled), sound(spoiled), animation(spoiled, []))
+  expect bake(assets) fails :bad_name(blamed) and blamed == "{names[culprit]}{shown}"
+
+  assets[culprit] = each(sprite(names[culprit], spoiled), sound(names[culprit], spoiled))
+  expect bake(assets) fails :bad_file(owner) and owner == names[culprit]
 }
 
 // Whether `to` is played by `from`, within this many levels. Bit 4 * i + j says that i plays j.
