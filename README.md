@@ -70,7 +70,7 @@ These are about the two exported functions. Their claims are in baked.stet, and 
 ## What's only tested
 - The text of `verify`'s refusal. Its path is compared with a plain verifier's, on every flipped bit of a sample, on every offset in each of its words, and on generated damage. Each reason has an example.
 - That the fault which `bake` reports is one that the assets have, and how that reads. It's tried on examples, on generated assets and on every graph of four animations.
-- The order of the records in a baked block, which FORMAT.md gives under "What baking chooses". Two blocks are worked by hand.
+- The order of the records in a baked block, which FORMAT.md gives under "What baking chooses". It's compared with a plain model on generated assets, and two blocks are worked by hand.
 - The C++ headers, including the binary search in `find`. Every bit of every number is sent through them and back, and they read thousands of damaged but approved blocks under the address and undefined-behavior sanitizers.
 - That both C++ calls return, and leak nothing, whichever of the library's allocations fails.
 - That the time grows in proportion to a block's size. cpp/scale.cpp makes four shapes of table 100 times as large, and fails if baking or verifying then takes over 15 times as long for each byte. It measured these, on one core:

@@ -61,6 +61,44 @@ test "a baked block is approved, and holds just what went in" (drafts: List<Draf
   })
 }
 
+// The names in one table, whose offset and count the header has at `entry`.
+fn stored_names(block: [u8], entry: Int, record_size: Int) -> List<Text> {
+  List.filled_by(
+    word(block, entry + 4),
+    i => string(block, word(block, entry) + record_size * i).utf8_lossy(),
+  )
+}
+
+// Adds an animation that isn't yet placed, after those that it plays.
+fn place_animation(edit placed: List<Text>, drafts: [Draft], name: Word) {
+  if placed.has(name.text) { return }
+  draft = drafts.first_where(each => each.name == name) else panic("no such animation")
+  for step in draft.steps {
+    if step.kind == :animation { place_animation(edit placed, drafts, step.target) }
+  }
+
+  placed.push(name.text)
+}
+
+test "records are in the order that FORMAT.md gives" (drafts: List<Draft>) {
+  good = mended(drafts)
+  var sprites = List<Text>(), sounds = List<Text>(), animations = List<Text>()
+  for draft in good.sorted_by(each => each.name.text) {
+    match draft.kind {
+      :sprite => sprites.push(draft.name.text)
+      :sound => sounds.push(draft.name.text)
+      :animation => place_animation(edit animations, good, draft.name)
+    }
+  }
+
+  with_assets(good, assets => {
+    block = bake(assets)
+    expect stored_names(block, 28, 24) == sprites
+    expect stored_names(block, 36, 12) == sounds
+    expect stored_names(block, 44, 12) == animations
+  })
+}
+
 // The block, or else the refusal's message.
 fn outcome(drafts: [Draft]) -> List<u8> {
   var result = List<u8>()
