@@ -3,12 +3,6 @@
 ## Open questions
 SPEC.md is a brief, so these were decided without the owner.
 
-- **What does a record hold?** A sprite is a rectangle of an image file, a sound is a file and a volume, and an animation is a list of steps. A step shows a sprite, starts a sound or plays another animation, and then waits. Other fields would need a new version of the format.
-- **May a sprite and a sound have the same name?** No. There's one name index, and each name in it means one asset.
-- **May a received animation play one that comes later in the block?** No, even if there's no cycle. Baking always puts the inner one first, and with that rule each field is checked against earlier fields alone, in one pass that needs no memory.
-- **How deep or long may an animation be?** SPEC.md gives no limit, so there's none. A small approved block can hold an animation that would take centuries to play, or that's nested thousands deep. Should the verifier refuse those, and above what size?
-- **May an empty list's offset lead to no record?** Yes. It's where the list would have started, so in a block with no assets it's the block's end. SPEC.md wants every reachable offset inside the block, and an offset with a count of 0 is taken not to be reachable. The alternative is a spare record in each table, which needs a new version of the format.
-- **Should the verifier judge what a record says?** It doesn't. It approves a file of `../../secret`, a name with a terminal's control characters, and a rectangle whose `x + width` overflows a u32. The alternative is to refuse those, which would also refuse an honest `../shared/hero.png`.
 - **Should a `Table` own its bytes?** It borrows them, since the game does the loading. So nothing stops a game from freeing or changing them after they're approved, as by keeping the `Table` of a temporary `Block`. Owning them would rule that out, but would cost a copy or dictate the game's buffer.
 - **Should `bake`'s messages escape names?** They only replace bad UTF-8. So a name with a zero byte cuts its message short for a caller that prints it as a C string.
 
@@ -22,6 +16,11 @@ SPEC.md is a brief, so these were decided without the owner.
 7. A binary search of an approved block's index finds each asset by its name.
 
 ## Other rules
+- A sprite is a rectangle of an image file, a sound is a file and a volume, and an animation is a list of steps. A step shows a sprite, starts a sound or plays another animation, and then waits.
+- Sprites, sounds and animations share one namespace, so each name means one asset.
+- A step that plays an animation that comes later in the block is refused, even if there's no cycle.
+- An offset with a count of 0 isn't reachable, so an empty list's may be the block's end.
+- Given only a block, `verify` judges its form alone. It has no fixed limit on an animation's depth or length, and no view on files or rectangles. Those are each game's choice.
 - Names are compared and sorted by their bytes, so "Hero" and "hero" are two names.
 - A name or a file may be empty, and so may an animation or a whole block.
 - Two assets with one name are refused even if they're otherwise the same.
