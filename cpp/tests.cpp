@@ -118,6 +118,33 @@ static void refuses_an_empty_or_misaligned_block() {
   CHECK(std::get<BadField>(verify(std::span(shifted).subspan(2))).path == "address");
 }
 
+static Assets just_the_hero() {
+  Assets assets;
+  assets.add_sprite("hero", "sheet.png", 0, 0, 16, 24);
+  return assets;
+}
+
+static bool has_the_hero(const std::variant<Table, BadField>& verdict) {
+  const Table& table = std::get<Table>(verdict);
+  const Sprite* hero = table.find<Sprite>("hero");
+  return hero && table.text(hero->image) == "sheet.png";
+}
+
+static void borrows_bytes_that_are_kept_in_a_variable() {
+  Block block = std::get<Block>(just_the_hero().bake());
+  Bytes loaded = baked_bytes(just_the_hero());
+  std::vector<char> kept(loaded.size());
+  std::memcpy(kept.data(), loaded.data(), loaded.size());
+  for (const auto& verdict :
+       {verify(block.bytes()), verify(loaded), verify(std::as_bytes(std::span(kept)))}) {
+    CHECK(has_the_hero(verdict));
+  }
+
+  // Nothing is copied, so the last table ends where the caller's bytes do.
+  auto index = std::as_bytes(std::get<Table>(verify(loaded)).index());
+  CHECK(index.data() + index.size() == loaded.data() + loaded.size());
+}
+
 template <class T> static bool is_one_of(std::span<const T> rows, const T* record) {
   return std::any_of(rows.begin(), rows.end(), [&](const T& row) { return &row == record; });
 }
@@ -280,6 +307,7 @@ int main() {
   refuses_a_step_of_an_unknown_kind();
   passes_every_field_unchanged();
   refuses_an_empty_or_misaligned_block();
+  borrows_bytes_that_are_kept_in_a_variable();
   works_on_several_threads_at_once();
   baking_survives_running_out_of_memory();
   verifying_survives_running_out_of_memory();
