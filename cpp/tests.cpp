@@ -1,9 +1,11 @@
 // Tests the library as a C++ game uses it. It's built with the address and undefined-behavior
 // sanitizers, so a misaligned or stray read of an approved block stops it.
+#include <array>
 #include <cstdio>
 #include <cstdlib>
 #include <cstring>
 #include <random>
+#include <ranges>
 #include <thread>
 
 #include "baked_assets.hpp"
@@ -117,6 +119,35 @@ static void refuses_an_empty_or_misaligned_block() {
   shifted.insert(shifted.begin(), 2, std::byte{0});
   CHECK(std::get<BadField>(verify(std::span(shifted).subspan(2))).path == "address");
 }
+
+// In these, a T& is a variable, and a plain T is a temporary or what std::move gives.
+template <class T> constexpr bool is_taken = requires { verify(std::declval<T>()); };
+template <class T> constexpr bool is_taken_in_braces = requires { verify({std::declval<T>()}); };
+template <class T> constexpr bool gives_bytes = requires { std::declval<T>().bytes(); };
+
+template <class... T> constexpr bool all_taken = ((is_taken<T> && is_taken_in_braces<T>) && ...);
+template <class... T> constexpr bool none_taken = !((is_taken<T> || is_taken_in_braces<T>) || ...);
+template <class T> constexpr bool needs_a_name = all_taken<T&, const T&> && none_taken<T, const T>;
+template <class T> constexpr bool is_always_taken = all_taken<T&, const T&, T, const T>;
+
+// A game's own owners of bytes, which aren't containers.
+struct ConvertsToSpan { Bytes owned; operator std::span<const std::byte>() const; };
+struct ExtendsSpan : std::span<const std::byte> { Bytes owned; };
+
+static_assert(needs_a_name<Bytes>);
+static_assert(needs_a_name<std::array<std::byte, 140>>);
+static_assert(needs_a_name<std::byte[140]>);
+static_assert(needs_a_name<std::initializer_list<std::byte>>);
+static_assert(needs_a_name<ConvertsToSpan>);
+// Braces copy this one's span out of it, and a span doesn't say who owns its bytes.
+static_assert(all_taken<ExtendsSpan&> && !is_taken<ExtendsSpan> && !is_taken<const ExtendsSpan>);
+static_assert(is_always_taken<std::span<const std::byte>>);
+static_assert(is_always_taken<std::span<std::byte>>);
+static_assert(is_always_taken<std::span<std::byte, 140>>);
+static_assert(is_always_taken<std::ranges::subrange<Bytes::iterator>>);
+static_assert(requires(Bytes kept) { verify({kept.data(), kept.size()}); });
+static_assert(gives_bytes<Block&> && gives_bytes<const Block&>);
+static_assert(!gives_bytes<Block> && !gives_bytes<const Block>);
 
 static Assets just_the_hero() {
   Assets assets;
