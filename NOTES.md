@@ -3,7 +3,6 @@
 ## Open questions
 SPEC.md is a brief, so these were decided without the owner.
 
-- **Should a `Table` own its bytes?** It borrows them, since the game does the loading. So nothing stops a game from freeing or changing them after they're approved, as by keeping the `Table` of a temporary `Block`. Owning them would rule that out, but would cost a copy or dictate the game's buffer.
 - **Should `bake`'s messages escape names?** They only replace bad UTF-8. So a name with a zero byte cuts its message short for a caller that prints it as a C string.
 
 ## Rules that must always hold

@@ -36,7 +36,8 @@ using Heap = std::unique_ptr<baked_Heap, FreeHeap>;
 // (baked.h hides its types, and gcc warns of a class that holds one unless it states its visibility.)
 class [[gnu::visibility("default")]] Block {
  public:
-  std::span<const std::byte> bytes() const { return bytes_; }
+  std::span<const std::byte> bytes() const& { return bytes_; }
+  std::span<const std::byte> bytes() const&& = delete;  // Keep the Block in a variable.
 
  private:
   friend class Assets;

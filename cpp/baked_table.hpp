@@ -7,9 +7,11 @@
 #include <cstdint>
 #include <memory>
 #include <optional>
+#include <ranges>
 #include <span>
 #include <string>
 #include <string_view>
+#include <type_traits>
 #include <utility>
 #include <variant>
 
@@ -129,6 +131,13 @@ std::optional<std::string> describe(auto try_text, const auto& refusal) {
   if (try_text(&heap, &refusal, &text) != baked_RETURNED) return std::nullopt;
   return std::string(text.data, text.size);
 }
+
+// An argument that may take its bytes with it when the statement ends. That's any temporary but a
+// span, or another type that says that it only borrows.
+template <class T>
+concept TemporaryOwner = !std::is_lvalue_reference_v<T> && !std::ranges::borrowed_range<T>;
+
+struct TemporaryOwnerInBraces { template <TemporaryOwner T> TemporaryOwnerInBraces(T&&); };
 }  // namespace detail
 
 // Approves a block, or names its first bad field. The bytes have to be at a multiple of 4, as any
@@ -148,5 +157,9 @@ inline std::variant<Table, BadField> verify(std::span<const std::byte> block) {
   if (!path || !message) return BadField{"memory", "memory ran out while naming the bad field"};
   return BadField{std::move(*path), std::move(*message)};
 }
+
+// A Table of a temporary's bytes would read freed memory.
+template <detail::TemporaryOwner T> void verify(T&&) = delete;  // Keep the bytes in a variable.
+void verify(detail::TemporaryOwnerInBraces) = delete;           // Keep the bytes in a variable.
 
 }  // namespace baked
