@@ -176,6 +176,22 @@ static void borrows_bytes_that_are_kept_in_a_variable() {
   CHECK(index.data() + index.size() == loaded.data() + loaded.size());
 }
 
+static void a_block_that_was_moved_from_gives_no_bytes() {
+  Block a = std::get<Block>(just_the_hero().bake());
+  const std::byte* address = a.bytes().data();
+  auto earlier = verify(a.bytes());
+  Block b = std::move(a);
+  CHECK(a.bytes().empty() && std::get<BadField>(verify(a.bytes())).path == "header.magic");
+  CHECK(b.bytes().size() == 140 && b.bytes().data() == address && has_the_hero(earlier));
+}
+
+static void a_block_that_was_assigned_from_gives_no_bytes() {
+  Block a = std::get<Block>(just_the_hero().bake()), b = std::get<Block>(Assets().bake());
+  CHECK(b.bytes().size() == 68);
+  b = std::move(a);
+  CHECK(a.bytes().empty() && b.bytes().size() == 140 && has_the_hero(verify(b.bytes())));
+}
+
 template <class T> static bool is_one_of(std::span<const T> rows, const T* record) {
   return std::any_of(rows.begin(), rows.end(), [&](const T& row) { return &row == record; });
 }
@@ -339,6 +355,8 @@ int main() {
   passes_every_field_unchanged();
   refuses_an_empty_or_misaligned_block();
   borrows_bytes_that_are_kept_in_a_variable();
+  a_block_that_was_moved_from_gives_no_bytes();
+  a_block_that_was_assigned_from_gives_no_bytes();
   works_on_several_threads_at_once();
   baking_survives_running_out_of_memory();
   verifying_survives_running_out_of_memory();
