@@ -192,6 +192,41 @@ static void a_block_that_was_assigned_from_gives_no_bytes() {
   CHECK(a.bytes().empty() && b.bytes().size() == 140 && has_the_hero(verify(b.bytes())));
 }
 
+// Bakes, moves, swaps and drops a few Blocks, each sometimes with itself, and tracks what each should
+// own. The address sanitizer reports any bytes that are freed early, or never.
+static void each_block_gives_just_the_bytes_that_it_owns() {
+  struct Owned { const std::byte* address = nullptr; Bytes bytes; };
+  std::array<std::unique_ptr<Block>, 4> blocks;
+  std::array<Owned, 4> owned;
+  std::mt19937 random(1);
+  for (uint32_t round = 0; round < 10'000; round++) {
+    const size_t to = random() % 4, from = random() % 4, action = random() % 5;
+    if (action == 0 || !blocks[from]) {
+      Assets assets;
+      assets.add_sound("s", std::string(random() % 40, 'f'), round);
+      blocks[to] = std::make_unique<Block>(std::get<Block>(assets.bake()));
+      owned[to] = {blocks[to]->bytes().data(), baked_bytes(assets)};
+    } else if (action == 1 || !blocks[to]) {
+      blocks[to] = std::make_unique<Block>(std::move(*blocks[from]));
+      owned[to] = std::exchange(owned[from], {});
+    } else if (action == 2) {
+      *blocks[to] = std::move(*blocks[from]);
+      owned[to] = std::exchange(owned[from], {});
+    } else if (action == 3) {
+      std::swap(*blocks[to], *blocks[from]);
+      std::swap(owned[to], owned[from]);
+    } else {
+      blocks[to].reset();
+    }
+
+    for (size_t i = 0; i < blocks.size(); i++) {
+      if (!blocks[i]) continue;
+      CHECK(std::ranges::equal(blocks[i]->bytes(), owned[i].bytes));
+      CHECK(blocks[i]->bytes().data() == owned[i].address);
+    }
+  }
+}
+
 template <class T> static bool is_one_of(std::span<const T> rows, const T* record) {
   return std::any_of(rows.begin(), rows.end(), [&](const T& row) { return &row == record; });
 }
@@ -355,6 +390,7 @@ int main() {
   passes_every_field_unchanged();
   refuses_an_empty_or_misaligned_block();
   borrows_bytes_that_are_kept_in_a_variable();
+  each_block_gives_just_the_bytes_that_it_owns();
   a_block_that_was_moved_from_gives_no_bytes();
   a_block_that_was_assigned_from_gives_no_bytes();
   works_on_several_threads_at_once();
