@@ -13,6 +13,7 @@ SPEC.md is a brief, so these were decided without the owner.
 5. The same assets bake to identical bytes in any input order.
 6. Assets are baked unless two have one name, a name or a file isn't UTF-8 or has a zero byte, a step names no asset of its kind, an animation contains itself, or the block would take 4 GiB or more. A baked block is approved, and holds just the assets that went in, with each string stored once.
 7. A binary search of an approved block's index finds each asset by its name.
+8. A `Block` never gives bytes that it doesn't own.
 
 ## Other rules
 - A sprite is a rectangle of an image file, a sound is a file and a volume, and an animation is a list of steps. A step shows a sprite, starts a sound or plays another animation, and then waits.

@@ -44,6 +44,7 @@ The two headers in cpp/ wrap `baked_bake` and `baked_verify`, from the generated
 - Keep the bytes alive and unchanged while it uses a `Table`. So read a player's file into memory, and don't map it. A `Table` borrows them, and nothing is copied.
   - The compiler catches a temporary, const or not. `verify` doesn't take one that owns its bytes, as in `verify(load())`, and a temporary `Block` doesn't give its `bytes()`. Keep either in a variable. Any span is taken, and so is a temporary view of your own that's a `std::ranges::borrowed_range`.
   - The rest is left to the game: an owner that goes out of scope, is assigned to or is resized while its `Table` is in use, and a span that was made from a temporary, as in `verify(std::span<const std::byte>(load()))`.
+  - Moving a `Block` to another leaves its bytes where they are, so a `Table` of them is good while their new owner lives. The `Block` that was moved from gives no bytes.
 - Distrust what the records say. A file may be `../../secret`, and a rectangle may lie outside its image.
 - Play animations with a stack of its own, and only so many steps in a frame. They always end, but may be nested a million deep, or be very long. Each comes after those that it plays, so one loop over `animations()` can work out depths or lengths, if the game wants a limit.
 
@@ -75,6 +76,7 @@ These are about the two exported functions. Their claims are in baked.stet, and 
 - The order of the records in a baked block, which FORMAT.md gives under "What baking chooses". It's compared with a plain model on generated assets, and two blocks are worked by hand.
 - The C++ headers, including the binary search in `find`. Every bit of every number is sent through them and back, and they read thousands of damaged but approved blocks under the address and undefined-behavior sanitizers.
 - Which arguments `verify` and `Block::bytes` compile with, for several kinds of owner and span.
+- That a `Block` gives just the bytes that it owns, through 10,000 random bakes, moves, swaps and drops.
 - That both C++ calls return, and leak nothing, whichever of the library's allocations fails.
 - That the time grows in proportion to a block's size. cpp/scale.cpp makes four shapes of table 100 times as large, and fails if baking or verifying then takes over 15 times as long for each byte. It measured these, on one core:
 

@@ -33,10 +33,11 @@ using Heap = std::unique_ptr<baked_Heap, FreeHeap>;
 }  // namespace detail
 
 // A baked block, which owns its bytes. They're aligned, so they can be read where they are.
+// A move leaves them at their address, and the Block that it came from then gives none.
 // (baked.h hides its types, and gcc warns of a class that holds one unless it states its visibility.)
 class [[gnu::visibility("default")]] Block {
  public:
-  std::span<const std::byte> bytes() const& { return bytes_; }
+  std::span<const std::byte> bytes() const& { return heap_ ? bytes_ : std::span<std::byte>(); }
   std::span<const std::byte> bytes() const&& = delete;  // Keep the Block in a variable.
 
  private:
