@@ -85,6 +85,45 @@ static void refuses_a_step_of_an_unknown_kind() {
   CHECK(refusal(misnamed) == "the name \"bad\uFFFD\" isn't UTF-8, or has a zero byte");
 }
 
+static std::string refusal_of_a_sprite(std::string_view name, std::string_view image = "a.png") {
+  Assets assets;
+  assets.add_sprite(name, image, 0, 0, 1, 1);
+  return refusal(assets);
+}
+
+static std::string refusal_of_twins(std::string_view name) {
+  Assets assets;
+  assets.add_sprite(name, "a.png", 0, 0, 1, 1);
+  assets.add_sound(name, "a.ogg", 1);
+  return refusal(assets);
+}
+
+static std::string refusal_of_a_step(std::string_view name, Kind kind, std::string_view target) {
+  Assets assets;
+  assets.add_animation(name, {{kind, target, 1}});
+  return refusal(assets);
+}
+
+static void a_name_cannot_cut_or_garble_a_message() {
+  CHECK(refusal_of_a_sprite("he\0ro"sv) == R"(the name "he\x00ro" isn't UTF-8, or has a zero byte)");
+  CHECK(refusal_of_a_sprite("\xc3\xa9\xe2\x82\x41\xff") ==
+        R"(the name "é\xe2\x82A\xff" isn't UTF-8, or has a zero byte)");
+  CHECK(refusal_of_twins("\x61\x22\x5c\x0a\xc2\x9b") == R"(two assets are named "a\"\\\x0a\xc2\x9b")");
+  CHECK(refusal_of_a_step("a\tb", Kind(7), "") ==
+        R"(step 0 of "a\x09b" isn't for a sprite, a sound or an animation)");
+}
+
+static void a_table_gives_each_text_as_it_is_stored() {
+  const auto name = "a\n\x1b[2J"sv;
+  Assets assets;
+  assets.add_sprite(name, "../x.png", 0, 0, 1, 1);
+  assets.add_animation("walk", {{Kind::sprite, name, 5}});
+  const Bytes block = baked_bytes(assets);
+  Table table = std::get<Table>(verify(block));
+  const Sprite* sprite = table.find<Sprite>(name);
+  CHECK(sprite && table.text(sprite->name) == name && table.text(sprite->image) == "../x.png");
+}
+
 // No proof sees the headers, so this sends every bit of every number through them and back.
 static void passes_every_field_unchanged() {
   for (int bit = 0; bit < 32; bit++) {
@@ -387,6 +426,8 @@ int main() {
   reads_a_baked_block_in_place();
   refuses_bad_assets();
   refuses_a_step_of_an_unknown_kind();
+  a_name_cannot_cut_or_garble_a_message();
+  a_table_gives_each_text_as_it_is_stored();
   passes_every_field_unchanged();
   refuses_an_empty_or_misaligned_block();
   borrows_bytes_that_are_kept_in_a_variable();

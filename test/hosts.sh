@@ -63,6 +63,13 @@ done
 $out/demo play $out/marathons.bin longest > $out/timeline.txt
 test "$(tail -n 1 $out/timeline.txt)" = "99999 ms: show dot from dot.png"
 
+compile odd_names -O0
+$out/odd_names > $out/odd_names.bin
+$out/demo play $out/odd_names.bin walk > $out/timeline.txt
+diff - $out/timeline.txt <<'END'
+0 ms: show a\x0a\x1b[2J from ../x.png
+END
+
 compile tests -O1 -g -fsanitize=address,undefined -fno-sanitize-recover=all
 $out/tests
 

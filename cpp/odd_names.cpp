@@ -1,0 +1,16 @@
+// Writes a good block to standard output, with names and files that could garble a timeline.
+#include <iostream>
+
+#include "baked_assets.hpp"
+
+using namespace baked;
+
+int main() {
+  Assets assets;
+  assets.add_sprite("a\n\x1b[2J", "../x.png", 0, 0, 1, 1);
+  assets.add_animation("walk", {{Kind::sprite, "a\n\x1b[2J", 5}});
+
+  Block block = std::get<Block>(assets.bake());
+  std::cout.write(reinterpret_cast<const char*>(block.bytes().data()), std::ssize(block.bytes()));
+  return std::cout.flush() ? 0 : 1;
+}
