@@ -10,6 +10,10 @@ int main() {
   assets.add_sprite("a\n\x1b[2J", "../x.png", 0, 0, 1, 1);
   assets.add_animation("walk", {{Kind::sprite, "a\n\x1b[2J", 5}});
 
+  assets.add_sprite("\"é\"", "art\\\r\u009b.png", 0, 0, 1, 1);
+  assets.add_sound("bell", "音\a\x7f\".ogg", 1);
+  assets.add_animation("ring", {{Kind::sprite, "\"é\"", 5}, {Kind::sound, "bell", 0}});
+
   Block block = std::get<Block>(assets.bake());
   std::cout.write(reinterpret_cast<const char*>(block.bytes().data()), std::ssize(block.bytes()));
   return std::cout.flush() ? 0 : 1;

@@ -4,6 +4,7 @@
 // and doesn't stop its process.
 
 import ./layout { Kind }
+import ./message_rules { has_no_control, name_in }
 
 // A rectangle of an image, in pixels.
 pub data Sprite { image: [u8], x: u32, y: u32, width: u32, height: u32 }
@@ -65,6 +66,11 @@ BadAssets is Shown {
 
 // Says what's wrong, in a sentence.
 export fn BadAssets.message(self) -> Text {
+  claim has_no_control(result)
+
+  // The name can be read back, so two different names never read the same.
+  claim if @culprit() is some(name) { name_in(result) == name }
+
   match self {
     :duplicate_name(name) => "two assets are named \"{name}\""
     :bad_name(name) => "the name \"{name}\" isn't UTF-8, or has a zero byte"
@@ -73,5 +79,13 @@ export fn BadAssets.message(self) -> Text {
     :wrong_kind(step) => "{step} names an asset of another kind"
     :contains_itself(step) => "{step} makes that animation contain itself"
     :too_large => "the block would take 4 GiB or more"
+  }
+}
+
+spec fn BadAssets.culprit(self) -> [u8]? {
+  match self {
+    :duplicate_name(name) | :bad_name(name) | :bad_file(name) => name
+    :unknown_target(step) | :wrong_kind(step) | :contains_itself(step) => step.animation
+    :too_large => none
   }
 }

@@ -69,6 +69,11 @@ $out/demo play $out/odd_names.bin walk > $out/timeline.txt
 diff - $out/timeline.txt <<'END'
 0 ms: show a\x0a\x1b[2J from ../x.png
 END
+$out/demo play $out/odd_names.bin ring > $out/timeline.txt
+diff - $out/timeline.txt <<'END'
+0 ms: show \"é\" from art\\\x0d\xc2\x9b.png
+5 ms: start 音\x07\x7f\".ogg
+END
 
 compile tests -O1 -g -fsanitize=address,undefined -fno-sanitize-recover=all
 $out/tests
