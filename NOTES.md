@@ -1,9 +1,7 @@
 # Notes
 
 ## Open questions
-SPEC.md is a brief, so these were decided without the owner.
-
-- **Should `bake`'s messages escape names?** They only replace bad UTF-8. So a name with a zero byte cuts its message short for a caller that prints it as a C string.
+None.
 
 ## Rules that must always hold
 1. In an approved block, every offset that the game can reach is aligned, lies inside the block and leads to the right kind of record.
@@ -14,6 +12,7 @@ SPEC.md is a brief, so these were decided without the owner.
 6. Assets are baked unless two have one name, a name or a file isn't UTF-8 or has a zero byte, a step names no asset of its kind, an animation contains itself, or the block would take 4 GiB or more. A baked block is approved, and holds just the assets that went in, with each string stored once.
 7. A binary search of an approved block's index finds each asset by its name.
 8. A `Block` never gives bytes that it doesn't own.
+9. Whatever the names, a message of `bake` is valid UTF-8 with no control character, and two different names never read the same in it.
 
 ## Other rules
 - A sprite is a rectangle of an image file, a sound is a file and a volume, and an animation is a list of steps. A step shows a sprite, starts a sound or plays another animation, and then waits.

@@ -38,7 +38,15 @@ This builds the library and cpp/demo.cpp, which bakes a file, loads it and plays
     dist/demo bake dist/sample.bin
     dist/demo play dist/sample.bin walk
 
-The two headers in cpp/ wrap `baked_bake` and `baked_verify`, from the generated baked.h. Both calls may run on any thread, and keep no state.
+The two headers in cpp/ wrap `baked_bake`, `baked_verify` and `baked_escaped`, from the generated baked.h. These calls may run on any thread, and keep no state.
+
+## Names in messages
+A message of `bake` writes a name like this:
+- `\` becomes `\\`, and `"` becomes `\"`.
+- Each byte of a control character (U+0000 to U+001F, and U+007F to U+009F), and each byte that isn't part of valid UTF-8, becomes `\x` and two lowercase hex digits.
+- All else stays, including letters outside ASCII.
+
+A `Table` gives each text exactly as it's stored. To print one in this way, pass it to `baked::escaped`.
 
 ## What the game still has to do
 - Keep the bytes alive and unchanged while it uses a `Table`. So read a player's file into memory, and don't map it. A `Table` borrows them, and nothing is copied.
@@ -61,23 +69,25 @@ For any assets:
 - `bake` always ends and never panics, so none of its own checks can stop it.
 - A baked block is approved, and holds just what went in, as src/content_rules.stet states it. It has each asset once, with all of its fields and its steps in order. It has no other record, and no string that's unused or stored twice.
 - Any other order of the same assets gives identical bytes, or else the same refusal.
+- A refusal's message is valid UTF-8 with no control character, and the name in the refusal can be read back from it, as src/message_rules.stet states it. So two different names never give the same message.
 
-These are about the two exported functions. Their claims are in baked.stet, and the laws that follow from those are in proved.stet. The proofs stop at the C interface, so they don't cover the headers in cpp/, and they leave out running out of memory.
+These are about exported functions. Their claims are in baked.stet, or for the message in src/assets.stet, and the laws that follow from those are in proved.stet. The proofs stop at the C interface, so they don't cover the headers in cpp/, and they leave out running out of memory.
 
 ## What's checked at run time
 - `bake` still verifies each block before it returns it, though that's proved to pass.
-- If the library runs out of memory, the C++ `bake` returns an error. The C++ `verify` needs none to approve a block, and if it has none to name a bad field, it refuses the block with the path `memory`. What the headers allocate themselves, such as a message's `std::string`, comes from `new`, and so may throw `std::bad_alloc`.
+- If the library runs out of memory, the C++ `bake` returns an error, and `escaped` gives nothing. The C++ `verify` needs none to approve a block, and if it has none to name a bad field, it refuses the block with the path `memory`. What the headers allocate themselves, such as a message's `std::string`, comes from `new`, and so may throw `std::bad_alloc`.
 - The C++ `bake` refuses a step whose `Kind` isn't one of the three.
 - The C++ `verify` checks that the block's address is aligned.
 
 ## What's only tested
 - The text of `verify`'s refusal. Its path is compared with a plain verifier's, on every flipped bit of a sample, on every offset in each of its words, and on generated damage. Each reason has an example.
-- That the fault which `bake` reports is one that the assets have, and how that reads. It's tried on examples, on generated assets and on every graph of four animations.
+- That the fault which `bake` reports is one that the assets have, under the right name, and how it's worded. It's tried on examples, on generated assets and on every graph of four animations.
+- That no more of a name is escaped than has to be. It's tried on every character, and on drawn names in each message. That includes the message for an unknown `Kind`, which the header puts together.
 - The order of the records in a baked block, which FORMAT.md gives under "What baking chooses". It's compared with a plain model on generated assets, and two blocks are worked by hand.
 - The C++ headers, including the binary search in `find`. Every bit of every number is sent through them and back, and they read thousands of damaged but approved blocks under the address and undefined-behavior sanitizers.
 - Which arguments `verify` and `Block::bytes` compile with, for several kinds of owner and span.
 - That a `Block` gives just the bytes that it owns, through 10,000 random bakes, moves, swaps and drops.
-- That both C++ calls return, and leak nothing, whichever of the library's allocations fails.
+- That the C++ `bake` and `verify` return, and leak nothing, whichever of the library's allocations fails.
 - That the time grows in proportion to a block's size. cpp/scale.cpp makes four shapes of table 100 times as large, and fails if baking or verifying then takes over 15 times as long for each byte. It measured these, on one core:
 
 | Assets | Block | Bake | Verify |

@@ -93,14 +93,15 @@ class [[gnu::visibility("default")]] Assets {
     }
 
     if (result.kind != baked_U8ListOrBadAssets_ok) {
-      auto message = detail::describe(baked_try_BadAssets_message, result.failed);
+      auto message = detail::describe(baked_try_BadAssets_message, &result.failed);
       return message ? BadAssets{std::move(*message)} : stopped();
     }
 
-    // This comes last, so that the name in its message is known to be UTF-8.
     if (!steps_of_unknown_kind_.empty()) {
       const auto& [animation, step] = *steps_of_unknown_kind_.begin();
-      return BadAssets{"step " + std::to_string(step) + " of \"" + animation +
+      auto name = escaped(animation);
+      if (!name) return stopped();
+      return BadAssets{"step " + std::to_string(step) + " of \"" + *name +
                        "\" isn't for a sprite, a sound or an animation"};
     }
 

@@ -121,14 +121,14 @@ class Table {
 };
 
 namespace detail {
-// Puts a refusal into words with one of the baked_try_ functions, or gives nothing if the library
+// Puts a value into words with one of the baked_try_ functions, or gives nothing if the library
 // runs out of memory. Their plain forms would abort the game.
-std::optional<std::string> describe(auto try_text, const auto& refusal) {
+std::optional<std::string> describe(auto try_text, auto value) {
   baked_Heap heap{};
   auto free_heap = [](baked_Heap* used) { baked_free_heap(used); };
   std::unique_ptr<baked_Heap, decltype(free_heap)> cleanup(&heap);
   baked_Text text;
-  if (try_text(&heap, &refusal, &text) != baked_RETURNED) return std::nullopt;
+  if (try_text(&heap, value, &text) != baked_RETURNED) return std::nullopt;
   return std::string(text.data, text.size);
 }
 
@@ -139,6 +139,13 @@ concept TemporaryOwner = !std::is_lvalue_reference_v<T> && !std::ranges::borrowe
 
 struct TemporaryOwnerInBraces { template <TemporaryOwner T> TemporaryOwnerInBraces(T&&); };
 }  // namespace detail
+
+// Writes a name or a file as bake's messages do, so that it's valid UTF-8 with no control character.
+// Gives nothing if the library runs out of memory.
+inline std::optional<std::string> escaped(std::string_view text) {
+  baked_Bytes bytes{reinterpret_cast<const uint8_t*>(text.data()), text.size()};
+  return detail::describe(baked_try_escaped, bytes);
+}
 
 // Approves a block, or names its first bad field. The bytes have to be at a multiple of 4, as any
 // from `new` or malloc are. Read a player's file into memory of your own, and don't map it, or they
@@ -152,8 +159,8 @@ inline std::variant<Table, BadField> verify(std::span<const std::byte> block) {
   auto verdict = baked_verify({reinterpret_cast<const uint8_t*>(block.data()), block.size()});
   if (verdict.kind == baked_NothingOrBadField_ok) return Table(block.data());
 
-  auto path = detail::describe(baked_try_BadField_path, verdict.failed);
-  auto message = detail::describe(baked_try_BadField_message, verdict.failed);
+  auto path = detail::describe(baked_try_BadField_path, &verdict.failed);
+  auto message = detail::describe(baked_try_BadField_message, &verdict.failed);
   if (!path || !message) return BadField{"memory", "memory ran out while naming the bad field"};
   return BadField{std::move(*path), std::move(*message)};
 }

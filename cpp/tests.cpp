@@ -59,7 +59,7 @@ static void refuses_bad_assets() {
   cyclic.add_animation("loop", {{Kind::sprite, "hero", 1}, {Kind::animation, "loop", 1}});
   CHECK(refusal(cyclic) == "step 1 of \"loop\" makes that animation contain itself");
   misnamed.add_sound("bad\xff", "x", 1);
-  CHECK(refusal(misnamed) == "the name \"bad\uFFFD\" isn't UTF-8, or has a zero byte");
+  CHECK(refusal(misnamed) == "the name \"bad\\xff\" isn't UTF-8, or has a zero byte");
   misfiled.add_sound("beep", "x\0y"sv, 1);
   CHECK(refusal(misfiled) == "the file of \"beep\" isn't UTF-8, or has a zero byte");
 }
@@ -82,7 +82,7 @@ static void refuses_a_step_of_an_unknown_kind() {
 
   Assets misnamed;
   misnamed.add_animation("bad\xff", {{Kind(3), "", 0}});
-  CHECK(refusal(misnamed) == "the name \"bad\uFFFD\" isn't UTF-8, or has a zero byte");
+  CHECK(refusal(misnamed) == "the name \"bad\\xff\" isn't UTF-8, or has a zero byte");
 }
 
 static std::string refusal_of_a_sprite(std::string_view name, std::string_view image = "a.png") {

@@ -3,6 +3,7 @@
 // Names and files are bytes and not Strs, so that a C++ caller's bad UTF-8 is refused with a reason
 // and doesn't stop its process.
 
+import ./escaping { escaped }
 import ./layout { Kind }
 import ./message_rules { has_no_control, name_in }
 
@@ -40,21 +41,22 @@ pub fn Asset.steps(self) -> [Step] {
 }
 
 // Names one step of an animation. Steps are counted from 0.
-pub data StepOf { animation: Text, step: Size }
+pub data StepOf { animation: List<u8>, step: Size }
 
 pub fn StepOf.new(animation: Asset, step: Size) -> StepOf {
-  StepOf { animation: animation.name.utf8_lossy(), step }
+  StepOf { animation: animation.name, step }
 }
 
 StepOf is Shown {
-  fn text(self) -> Text { "step {@step} of \"{@animation}\"" }
+  fn text(self) -> Text { "step {@step} of \"{escaped(@animation)}\"" }
 }
 
-// Why some assets can't be baked. Each Text is the name of the asset that's at fault.
+// Why some assets can't be baked. Each list is the name of the asset that's at fault, as it was
+// given.
 pub type BadAssets =
-  | duplicate_name(Text)
-  | bad_name(Text)
-  | bad_file(Text)
+  | duplicate_name(List<u8>)
+  | bad_name(List<u8>)
+  | bad_file(List<u8>)
   | unknown_target(StepOf)
   | wrong_kind(StepOf)
   | contains_itself(StepOf)
@@ -71,15 +73,21 @@ export fn BadAssets.message(self) -> Text {
   // The name can be read back, so two different names never read the same.
   claim if @culprit() is some(name) { name_in(result) == name }
 
-  match self {
-    :duplicate_name(name) => "two assets are named \"{name}\""
-    :bad_name(name) => "the name \"{name}\" isn't UTF-8, or has a zero byte"
-    :bad_file(name) => "the file of \"{name}\" isn't UTF-8, or has a zero byte"
+  sentence = match self {
+    :duplicate_name(name) => "two assets are named \"{escaped(name)}\""
+    :bad_name(name) => "the name \"{escaped(name)}\" isn't UTF-8, or has a zero byte"
+    :bad_file(name) => "the file of \"{escaped(name)}\" isn't UTF-8, or has a zero byte"
     :unknown_target(step) => "{step} names an asset that doesn't exist"
     :wrong_kind(step) => "{step} names an asset of another kind"
     :contains_itself(step) => "{step} makes that animation contain itself"
     :too_large => "the block would take 4 GiB or more"
   }
+
+  prove if @culprit() is some(name) { name_in(sentence) == name } by {
+    if @culprit() is some(name) { escaping.name_is_found(sentence, escaped(name)) }
+  }
+
+  sentence
 }
 
 spec fn BadAssets.culprit(self) -> [u8]? {

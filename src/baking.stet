@@ -35,7 +35,7 @@ fn in_name_order(assets: [Asset]) -> List<Asset> fails BadAssets {
   claim if succeeds { result.strictly_sorted((a, b) => a.name < b.name) }
   claim if fails problem {
     problem is :duplicate_name(text) and any asset in assets {
-      is_least_duplicate(assets, asset.name) and text == asset.name.utf8_lossy()
+      is_least_duplicate(assets, asset.name) and text == asset.name
     }
   }
 
@@ -48,7 +48,7 @@ fn in_name_order(assets: [Asset]) -> List<Asset> fails BadAssets {
     if name == sorted[i - 1].name {
       proof first_duplicate_is_least(sorted, i)
       proof duplicates_ignore_order(sorted, assets)
-      fail :duplicate_name(name.utf8_lossy())
+      fail :duplicate_name(name)
     }
   }
 

@@ -88,7 +88,7 @@ test "a name can only be used once" {
 
 test "names and files have to be UTF-8 with no zero byte" {
   expect bake([sprite("a\0b")]) fails :bad_name("a\0b")
-  expect bake([sprite(['a', 0xff])]) fails :bad_name("a\u{fffd}")
+  expect bake([sprite(['a', 0xff])]) fails :bad_name(['a', 0xff])
   expect bake([sprite("a", "a.png\0.exe")]) fails :bad_file("a")
   expect bake([sound("a", [0xc3])]) fails :bad_file("a")
   expect bake([sound("héros", "音.ogg")]) succeeds

@@ -25,3 +25,11 @@ pub spec fn unescaped(text: [u8]) -> [u8] {
 spec fn digit_value(digit: u8) -> Int {
   if digit <= '9' { Int(digit) - Int('0') } else { Int(digit) - Int('a') + 10 }
 }
+
+// Whether a text can go between quotes, as it has no bare quote and no escape that's cut off.
+pub spec fn is_quotable(text: [u8]) -> Bool {
+  if text.size == 0 { return true }
+  if text[0] != '\\' { return text[0] != '"' and is_quotable(text[1..]) }
+  if text.size >= 2 and text[1] != 'x' { return is_quotable(text[2..]) }
+  text.size >= 4 and is_quotable(text[4..])
+}

@@ -53,7 +53,7 @@ pub fn Strings.of(assets: [Asset]) -> Strings fails BadAssets {
 
     invariant every k in 0..id { rules.is_good_text(assets[k].name) }
 
-    if not layout.is_storable(asset.name) { fail :bad_name(asset.name.utf8_lossy()) }
+    if not layout.is_storable(asset.name) { fail :bad_name(asset.name) }
     ids[asset.name] = id
   }
 
@@ -70,7 +70,7 @@ pub fn Strings.of(assets: [Asset]) -> Strings fails BadAssets {
 
     file = asset.file() else continue
     if ids.has(file) { continue }
-    if not layout.is_storable(file) { fail :bad_file(asset.name.utf8_lossy()) }
+    if not layout.is_storable(file) { fail :bad_file(asset.name) }
     ids[file] = ids.size
   }
 

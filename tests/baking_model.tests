@@ -172,12 +172,12 @@ test "a refusal names a real fault" (drafts: List<Draft>, chosen: u8, place: u8)
 test "a bad name or file is blamed on the asset that has it" {
   names = ["a", "b", "c", "d"]
   culprit = each(0..4)
-  (byte, shown) = each((u8(0), "\0"), (u8(0xff), "\u{fffd}"))
+  byte = each(u8(0), u8(0xff))
   spoiled = concat([names[culprit], [byte]])
   var assets = names.map(name => sound(name))
 
   assets[culprit] = each(sprite(spoiled), sound(spoiled), animation(spoiled, []))
-  expect bake(assets) fails :bad_name(blamed) and blamed == "{names[culprit]}{shown}"
+  expect bake(assets) fails :bad_name(blamed) and blamed == spoiled
 
   assets[culprit] = each(sprite(names[culprit], spoiled), sound(names[culprit], spoiled))
   expect bake(assets) fails :bad_file(owner) and owner == names[culprit]
