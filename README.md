@@ -46,7 +46,7 @@ A message of `bake` writes a name like this:
 - Each byte of a control character (U+0000 to U+001F, and U+007F to U+009F), and each byte that isn't part of valid UTF-8, becomes `\x` and two lowercase hex digits.
 - All else stays, including letters outside ASCII.
 
-A `Table` gives each text exactly as it's stored. To print one in this way, pass it to `baked::escaped`.
+A `Table` gives each text exactly as it's stored. To print one in this way, pass it to `baked::escaped`, as the demo does with each name and file in its timeline.
 
 ## What the game still has to do
 - Keep the bytes alive and unchanged while it uses a `Table`. So read a player's file into memory, and don't map it. A `Table` borrows them, and nothing is copied.

@@ -1,4 +1,5 @@
 // A small caller. It bakes a few assets to a file, and loads such a file as a game would.
+#include <cstdlib>
 #include <fstream>
 #include <iostream>
 
@@ -30,6 +31,13 @@ static int bake_sample(const char* path) {
   return file ? 0 : fail("can't write the file");
 }
 
+// A player's text may hold a newline or a terminal's escape, so it's never printed as it is.
+static std::string shown(std::string_view text) {
+  auto escaped = baked::escaped(text);
+  if (!escaped) std::exit(fail("memory ran out while writing the timeline"));
+  return std::move(*escaped);
+}
+
 // A game would have a limit like this for each frame.
 constexpr int max_steps = 100'000;
 
@@ -57,10 +65,10 @@ static bool play(const baked::Table& table, const baked::Animation& animation) {
     }
 
     if (auto* sprite = table.target<baked::Sprite>(step)) {
-      std::cout << now_ms << " ms: show " << table.text(sprite->name) << " from "
-                << table.text(sprite->image) << "\n";
+      std::cout << now_ms << " ms: show " << shown(table.text(sprite->name)) << " from "
+                << shown(table.text(sprite->image)) << "\n";
     } else if (auto* sound = table.target<baked::Sound>(step)) {
-      std::cout << now_ms << " ms: start " << table.text(sound->file) << "\n";
+      std::cout << now_ms << " ms: start " << shown(table.text(sound->file)) << "\n";
     }
     now_ms += step.hold_ms;
   }
