@@ -25,10 +25,10 @@ export fn escaped(text: [u8]) -> Text {
       shown.push('\\')
       shown.push(byte)
       at += 1
-    } else if printable_at(text, at) is some(character) {
-      proof plain_text_reads_as_itself(character)
-      shown.add(character)
-      at += character.size
+    } else if printable_at(text, at) is some(plain) {
+      proof plain_text_reads_as_itself(plain)
+      shown.add(plain)
+      at += plain.size
     } else {
       shown.add("\\x{byte.hex(2)}")
       at += 1
@@ -43,8 +43,14 @@ export fn escaped(text: [u8]) -> Text {
   shown
 }
 
-// Returns the character that starts here, unless it's a control character or isn't valid UTF-8.
+const plain_ascii = ascii_set_where(c => c is ' '..='~' and c != '\\' and c != '"')
+
+// Returns the run of plain ASCII or else the character that starts here, unless it's a control
+// character or isn't valid UTF-8.
 fn printable_at(text: [u8], at: Int) -> Str? {
+  end = text.skip(at, plain_ascii)
+  if end > at { return text[at..end].utf8() }
+
   (_, size) = try text.decode_char(at)
   character = text[at..at + size]
   if character is [0..=0x1f | 0x7f] | [0xc2, 0x80..=0x9f] { none } else { character.utf8() }
