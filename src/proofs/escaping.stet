@@ -29,7 +29,6 @@ pub proof fn name_is_found(message: [u8], shown: [u8]) {
 
   if message.find('"') is some(quote) {
     rest = message[quote + 1 + shown.size..]
-    prove message[quote + 1..] == shown + rest
     pieces_read_in_turn(shown, rest)
   }
 }
