@@ -82,7 +82,7 @@ These are about exported functions. Their claims are in baked.stet, or for the m
 ## What's only tested
 - The text of `verify`'s refusal. Its path is compared with a plain verifier's, on every flipped bit of a sample, on every offset in each of its words, and on generated damage. Each reason has an example.
 - That the fault which `bake` reports is one that the assets have, under the right name, and how it's worded. It's tried on examples, on generated assets and on every graph of four animations.
-- That no more of a name is escaped than has to be. It's tried on every character, and on drawn names in each message. That includes the message for an unknown `Kind`, which the header puts together.
+- The exact spelling of each escape, and that nothing else in a name is escaped. It's tried on every character, and on drawn names in each message. That includes the message for an unknown `Kind`, which the header puts together.
 - The order of the records in a baked block, which FORMAT.md gives under "What baking chooses". It's compared with a plain model on generated assets, and two blocks are worked by hand.
 - The C++ headers, including the binary search in `find`. Every bit of every number is sent through them and back, and they read thousands of damaged but approved blocks under the address and undefined-behavior sanitizers.
 - Which arguments `verify` and `Block::bytes` compile with, for several kinds of owner and span.
