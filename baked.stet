@@ -8,6 +8,8 @@ import ./src/baking
 import ./src/content_rules
 import ./src/field_rules
 import ./src/format_rules
+import ./src/limiting
+import ./src/limits { Breach, Limits }
 import ./src/verifying
 
 // Bakes the assets, which may come in any order, into a block.
@@ -31,4 +33,11 @@ export fn verify(block: [u8]) fails BadField {
   claim never allocates
 
   verifying.verify(block)
+}
+
+// Judges the whole block's form as `verify` does, and then fails with the first field that breaks a
+// limit.
+export fn verify_under(block: [u8], limits: Limits) fails BadField | Breach {
+  verifying.verify(block)
+  limiting.check(block, limits)
 }

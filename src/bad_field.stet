@@ -24,6 +24,9 @@ pub type Field =
   | step_count
   | kind
   | target
+  | width
+  | height
+  | volume
 
 pub table Problem | explanation: Str {
   truncated       | "is cut off by the end of the block"
@@ -51,17 +54,19 @@ pub fn BadField.new(holder: Holder, field: Field, problem: Problem) -> BadField 
   BadField { holder, field, problem }
 }
 
-// The way to the field, such as "animations[2].steps[0].target".
-export fn BadField.path(self) -> Text {
-  holder = match @holder {
+pub fn Holder.path_to(self, field: Field) -> Text {
+  holder = match self {
     :header => "header"
     :directory(table) => "header.{table.name}"
     :row(row) => "{row.table.name}[{row.position}]"
     :step(step) => "animations[{step.animation}].steps[{step.position}]"
   }
 
-  "{holder}.{@field.name}"
+  "{holder}.{field.name}"
 }
+
+// The way to the field, such as "animations[2].steps[0].target".
+export fn BadField.path(self) -> Text { @holder.path_to(@field) }
 
 // The path, and what's wrong there.
 export fn BadField.message(self) -> Text { "{@path()} {@problem.explanation}" }

@@ -1,0 +1,78 @@
+// Examples of verifying and baking under limits.
+
+import ../baked { bake, verify_under }
+import ../src/assets { Asset, Sprite, Step }
+import ../src/limits { Limits }
+import ../src/samples { animation, sound }
+
+const largest: u32 = 4_294_967_295
+
+fn rectangle(name: [u8], x: u32, y: u32, width: u32, height: u32) -> Asset {
+  Asset { name, content: :sprite(Sprite { image: "hero.png", x, y, width, height }) }
+}
+
+// Passes a small game's assets to `use`. They borrow their steps, and so can't be returned.
+fn with_the_walk<E>(use: fn([Asset]) fails E) {
+  stride = [
+    Step { kind: :sprite, target: "left", hold_ms: 120 },
+    Step { kind: :sound, target: "step", hold_ms: 0 },
+    Step { kind: :sprite, target: "right", hold_ms: 120 },
+  ]
+
+  walk = [
+    Step { kind: :animation, target: "stride", hold_ms: 0 },
+    Step { kind: :animation, target: "stride", hold_ms: 20 },
+  ]
+
+  use([
+    rectangle("left", 0, 0, 16, 24),
+    rectangle("right", 16, 0, 16, 24),
+    sound("step", "step.ogg"),
+    animation("stride", stride),
+    animation("walk", walk),
+  ])
+}
+
+fn the_walk() -> List<u8> {
+  var block = List<u8>()
+  with_the_walk(assets => { block = bake(assets) })
+  block
+}
+
+fn verdict(block: [u8], limits: Limits) -> Text {
+  verify_under(block, limits) catch refusal { return "{refusal}" }
+  "approved"
+}
+
+const just_enough = Limits { width: 32, height: 24, volume: 80 }
+
+test "a value that equals its limit passes" {
+  expect verdict(the_walk(), just_enough) == "approved"
+}
+
+test "the first sprite or sound that's over a limit is named" {
+  for (limits, message) in [
+    (Limits { width: 31 }, "sprites[1].width goes over the width limit of 31"),
+    (Limits { width: 31, height: 23 }, "sprites[0].height goes over the height limit of 23"),
+    (Limits { width: 0, height: 0, volume: 0 }, "sprites[0].width goes over the width limit of 0"),
+    (Limits { volume: 79 }, "sounds[0].volume goes over the volume limit of 79"),
+  ] {
+    expect verdict(the_walk(), limits) == message
+  }
+}
+
+test "a rectangle's edge doesn't wrap at 32 bits" {
+  block = bake([rectangle("far", largest, 1, 1, largest)])
+  expect verdict(block, Limits {}) == "approved"
+  expect verdict(block, Limits { width: largest })
+    == "sprites[0].width goes over the width limit of 4294967295"
+  expect verdict(block, Limits { height: largest })
+    == "sprites[0].height goes over the height limit of 4294967295"
+}
+
+test "the whole block's form is judged before any limit" {
+  var block = the_walk()
+  block.store_le32(block.size - 8, 3)
+  expect verdict(block, each(Limits { width: 0 }, Limits {}))
+    == "index[4].kind isn't a kind of asset"
+}
