@@ -8,17 +8,36 @@ pub data Limits {
   width: u32? = none,
   height: u32? = none,
   volume: u32? = none,
+  // Whether each sprite's image and each sound's file has to be a plain file name.
+  plain_files: Bool = false,
 }
 
 pub type Limit = width | height | volume
 
+// Whether this is one or more parts joined by slashes, where no part is empty, ends in a dot or a
+// space, or has a backslash, a colon or a control character. It has to be UTF-8.
+pub fn is_plain(file: [u8]) -> Bool {
+  var previous: u8 = '/'
+  for byte in file {
+    if byte is '\\' | ':' | 0..=0x1f | 0x7f { return false }
+    if previous == 0xc2 and byte <= 0x9f { return false }  // This is U+0080 to U+009F.
+    if byte == '/' and not can_end_a_part(previous) { return false }
+    previous = byte
+  }
+
+  can_end_a_part(previous)
+}
+
+fn can_end_a_part(byte: u8) -> Bool { byte is not '/' | '.' | ' ' }
+
 // A limit, and the number that it was given.
 pub data Bound { limit: Limit, most: u32 }
 
-pub type Reason = over(Bound)
+pub type Reason = not_plain | over(Bound)
 
 pub fn Reason.explanation(self) -> Text {
   match self {
+    :not_plain => "isn't a plain file name"
     :over(bound) => "goes over the {bound.limit.name} limit of {bound.most}"
   }
 }

@@ -3,7 +3,7 @@
 import ../baked { bake, verify_under }
 import ../src/assets { Asset, Sprite, Step }
 import ../src/limits { Limits }
-import ../src/samples { animation, sound }
+import ../src/samples { animation, sound, sprite }
 
 const largest: u32 = 4_294_967_295
 
@@ -44,7 +44,7 @@ fn verdict(block: [u8], limits: Limits) -> Text {
   "approved"
 }
 
-const just_enough = Limits { width: 32, height: 24, volume: 80 }
+const just_enough = Limits { width: 32, height: 24, volume: 80, plain_files: true }
 
 test "a value that equals its limit passes" {
   expect verdict(the_walk(), just_enough) == "approved"
@@ -75,4 +75,29 @@ test "the whole block's form is judged before any limit" {
   block.store_le32(block.size - 8, 3)
   expect verdict(block, each(Limits { width: 0 }, Limits {}))
     == "index[4].kind isn't a kind of asset"
+}
+
+const only_plain = Limits { plain_files: true }
+
+test "a plain file is approved, whatever its asset is named" {
+  file = each("a.png", "mods/é/a b.png", ".hidden/a..b", "NUL")
+  expect verdict(bake([sprite(`../"x`, file), sound("C:", file)]), only_plain) == "approved"
+}
+
+test "a file that isn't plain is refused" {
+  file =
+    each("", "a\nb", "a\u{85}b", "../a", "a/./b", "a/.. /b", "/a", "a/", "a//b", "a.", "C:a", `a\b`)
+
+  block = bake([sprite(`../"x`, file)])
+  expect verdict(block, Limits {}) == "approved"
+  expect verdict(block, only_plain) == "sprites[0].image isn't a plain file name"
+
+  // This string is a name too, which doesn't excuse it.
+  expect verdict(bake([sound(file, file)]), only_plain) == "sounds[0].file isn't a plain file name"
+}
+
+test "a record's file is judged before its numbers" {
+  limits = Limits { width: 0, volume: 0, plain_files: true }
+  expect verdict(bake([sprite("a", "")]), limits) == "sprites[0].image isn't a plain file name"
+  expect verdict(bake([sound("a", "")]), limits) == "sounds[0].file isn't a plain file name"
 }
