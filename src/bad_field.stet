@@ -27,6 +27,7 @@ pub type Field =
   | width
   | height
   | volume
+  | hold_ms
 
 pub table Problem | explanation: Str {
   truncated       | "is cut off by the end of the block"

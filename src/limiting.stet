@@ -2,9 +2,9 @@
 
 must not panic
 
-import ./bad_field { Field, Holder, Row }
+import ./bad_field { Field, Holder, Row, StepRow }
 import ./format_rules as rules
-import ./layout { Table }
+import ./layout { Kind, Table }
 import ./limits { Bound, Breach, Limit, Limits, is_plain }
 
 pub fn check(block: [u8], limits: Limits) fails Breach {
@@ -13,6 +13,9 @@ pub fn check(block: [u8], limits: Limits) fails Breach {
   plain: List<Bool> = if limits.plain_files { judge_strings(block) } else { [] }
   check_sprites(block, limits, plain)
   check_sounds(block, limits, plain)
+  if limits.depth is not none or limits.steps is not none or limits.duration is not none {
+    check_animations(block, limits)
+  }
 }
 
 // Fields are widened as they're read, so their sums are exact.
@@ -87,4 +90,51 @@ fn check_sounds(block: [u8], limits: Limits, plain: [Bool]) fails Breach {
     if limits.plain_files { check_file(block, at + 4, plain, holder, :file) }
     check_amount(word(block, at + 8), :volume, limits.volume, holder, :volume)
   }
+}
+
+// What playing some steps takes. A total is only kept if it has a limit, and is otherwise 0. So
+// these take no more room than an animation's record, however large the real ones are.
+data Totals { depth: u32 = 0, steps: u32 = 0, duration: u32 = 0 }
+
+// Returns what to keep of a running total, unless it's over its limit.
+inline fn tally(total: Int, limit: Limit, given: u32?, holder: Holder, field: Field) -> u32
+    fails Breach {
+  check_amount(total, limit, given, holder, field)
+  if given is none { 0 } else { u32(total) }
+}
+
+// Each animation comes after those that it plays, so their totals are known and nothing is played.
+fn check_animations(block: [u8], limits: Limits) fails Breach {
+  proved require rules.is_well_formed(block)
+
+  var known = List<Totals>()
+  known.reserve_exact(count_of(block, :animations))
+  for i in 0..count_of(block, :animations) { known.push(add_up(block, limits, known, i)) }
+}
+
+// Returns the totals of animation i, given those of the animations before it.
+fn add_up(block: [u8], limits: Limits, known: [Totals], i: Size) -> Totals fails Breach {
+  proved require rules.is_well_formed(block)
+
+  animation = record_at(block, :animations, i)
+  var totals = Totals {}
+  for j in 0..word(block, animation + 8) {
+    holder = Holder.step(StepRow { animation: i, position: j })
+    at = word(block, animation + 4) + j * Table.steps.record_size
+    var depth = Int(totals.depth), steps = Int(totals.steps) + 1, duration = Int(totals.duration)
+    if word(block, at) == Int(Kind.animation) {
+      inner = known[position_of(block, :animations, word(block, at + 4))]
+      depth = max(depth, Int(inner.depth) + 1)
+      steps += inner.steps
+      duration += inner.duration
+    }
+
+    totals.depth = tally(depth, :depth, limits.depth, holder, :target)
+    totals.steps = tally(steps, :steps, limits.steps, holder, :target)
+    check_amount(duration, :duration, limits.duration, holder, :target)
+    duration += word(block, at + 8)
+    totals.duration = tally(duration, :duration, limits.duration, holder, :hold_ms)
+  }
+
+  totals
 }

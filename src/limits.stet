@@ -8,11 +8,16 @@ pub data Limits {
   width: u32? = none,
   height: u32? = none,
   volume: u32? = none,
+  // These bound one playing of an animation, with all that it plays. An animation that plays no
+  // other has a depth of 0, and a duration is in milliseconds.
+  depth: u32? = none,
+  steps: u32? = none,
+  duration: u32? = none,
   // Whether each sprite's image and each sound's file has to be a plain file name.
   plain_files: Bool = false,
 }
 
-pub type Limit = width | height | volume
+pub type Limit = width | height | volume | depth | steps | duration
 
 // Whether this is one or more parts joined by slashes, where no part is empty, ends in a dot or a
 // space, or has a backslash, a colon or a control character. It has to be UTF-8.

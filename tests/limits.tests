@@ -44,10 +44,30 @@ fn verdict(block: [u8], limits: Limits) -> Text {
   "approved"
 }
 
-const just_enough = Limits { width: 32, height: 24, volume: 80, plain_files: true }
+const just_enough = Limits {
+  width: 32,
+  height: 24,
+  volume: 80,
+  depth: 1,
+  steps: 8,
+  duration: 500,
+  plain_files: true,
+}
 
 test "a value that equals its limit passes" {
   expect verdict(the_walk(), just_enough) == "approved"
+
+  nothing = Limits {
+    width: 0,
+    height: 0,
+    volume: 0,
+    depth: 0,
+    steps: 0,
+    duration: 0,
+    plain_files: true,
+  }
+
+  expect verdict(bake([animation("rest", [])]), nothing) == "approved"
 }
 
 test "the first sprite or sound that's over a limit is named" {
@@ -55,7 +75,7 @@ test "the first sprite or sound that's over a limit is named" {
     (Limits { width: 31 }, "sprites[1].width goes over the width limit of 31"),
     (Limits { width: 31, height: 23 }, "sprites[0].height goes over the height limit of 23"),
     (Limits { width: 0, height: 0, volume: 0 }, "sprites[0].width goes over the width limit of 0"),
-    (Limits { volume: 79 }, "sounds[0].volume goes over the volume limit of 79"),
+    (Limits { volume: 79, depth: 0 }, "sounds[0].volume goes over the volume limit of 79"),
   ] {
     expect verdict(the_walk(), limits) == message
   }
@@ -100,4 +120,42 @@ test "a record's file is judged before its numbers" {
   limits = Limits { width: 0, volume: 0, plain_files: true }
   expect verdict(bake([sprite("a", "")]), limits) == "sprites[0].image isn't a plain file name"
   expect verdict(bake([sound("a", "")]), limits) == "sounds[0].file isn't a plain file name"
+}
+
+test "the first step that takes an animation over a limit is named" {
+  for (limits, message) in [
+    (Limits { steps: 7 }, "[1].steps[1].target goes over the steps limit of 7"),
+    (Limits { steps: 3, depth: 0 }, "[1].steps[0].target goes over the depth limit of 0"),
+    (Limits { steps: 2, depth: 0 }, "[0].steps[2].target goes over the steps limit of 2"),
+    (Limits { duration: 479 }, "[1].steps[1].target goes over the duration limit of 479"),
+    (Limits { duration: 480 }, "[1].steps[1].hold_ms goes over the duration limit of 480"),
+    (Limits { steps: 7, duration: 479 }, "[1].steps[1].target goes over the steps limit of 7"),
+  ] {
+    expect verdict(the_walk(), limits) == "animations{message}"
+  }
+}
+
+// The first of these animations has no steps, and each other plays the one before it.
+fn chain(count: Size, plays: Size, hold_ms: u32) -> List<u8> {
+  names = List.filled_by(count, i => "a{i.zero_pad("{count}".size)}")
+  steps = names.map(name => List.filled(plays, Step { kind: :animation, target: name, hold_ms }))
+  bake(List.filled_by(count, i => animation(names[i], if i == 0 { [] } else { steps[i - 1][..] })))
+}
+
+test "65 animations that each play the one before twice are judged at once" {
+  block = chain(65, plays: 2, hold_ms: 0)
+  expect verdict(block, Limits { depth: 64, duration: 0 }) == "approved"
+  expect verdict(block, Limits { steps: largest })
+    == "animations[32].steps[1].target goes over the steps limit of 4294967295"
+}
+
+test "a total that has no limit may be as large as it likes" {
+  expect verdict(chain(200, plays: 2, hold_ms: largest), Limits { depth: 199 }) == "approved"
+}
+
+test "a duration doesn't wrap at 32 bits" {
+  steps = [largest, 1].map(hold_ms => Step { kind: :sprite, target: "far", hold_ms })
+  block = bake([rectangle("far", largest, 0, 1, 0), animation("long", steps)])
+  expect verdict(block, Limits { duration: largest })
+    == "animations[0].steps[1].hold_ms goes over the duration limit of 4294967295"
 }
