@@ -24,6 +24,17 @@ export fn bake(assets: [Asset]) -> List<u8> fails BadAssets {
   baking.bake(assets)
 }
 
+// Bakes the assets as `bake` does, and then refuses them if `verify_under` would refuse their
+// block.
+export fn bake_under(assets: [Asset], limits: Limits) -> List<u8> fails BadAssets {
+  block = bake(assets)
+  limiting.check(block, limits) catch breach {
+    fail :breaks_limit(limiting.with_name(block, breach))
+  }
+
+  block
+}
+
 // Approves a block, or fails with its first bad field. The block may hold any bytes at all.
 export fn verify(block: [u8]) fails BadField {
   claim succeeds == format_rules.is_well_formed(block)

@@ -3,8 +3,10 @@
 // Names and files are bytes and not Strs, so that a C++ caller's bad UTF-8 is refused with a reason
 // and doesn't stop its process.
 
+import ./bad_field { Field }
 import ./escaping { escaped }
 import ./layout { Kind }
+import ./limits { Reason }
 import ./message_rules { has_no_control, name_in }
 
 // A rectangle of an image, in pixels.
@@ -51,6 +53,10 @@ StepOf is Shown {
   fn text(self) -> Text { "step {@step} of \"{escaped(@animation)}\"" }
 }
 
+// A Breach as a table's author knows it, by the asset's name. `step` is given if the field is a
+// step's.
+pub data BreachOf { asset: List<u8>, step: Size?, field: Field, reason: Reason }
+
 // Why some assets can't be baked. Each list is the name of the asset that's at fault, as it was
 // given.
 pub type BadAssets =
@@ -61,6 +67,7 @@ pub type BadAssets =
   | wrong_kind(StepOf)
   | contains_itself(StepOf)
   | too_large
+  | breaks_limit(BreachOf)
 
 BadAssets is Shown {
   fn text(self) -> Text { @message() }
@@ -81,6 +88,10 @@ export fn BadAssets.message(self) -> Text {
     :wrong_kind(step) => "{step} names an asset of another kind"
     :contains_itself(step) => "{step} makes that animation contain itself"
     :too_large => "the block would take 4 GiB or more"
+    :breaks_limit(breach) => {
+      place = if breach.step is some(step) { "step {step}" } else { "the {breach.field.name}" }
+      "{place} of \"{escaped(breach.asset)}\" {breach.reason.explanation()}"
+    }
   }
 
   prove if @culprit() is some(name) { name_in(sentence) == name } by {
@@ -95,5 +106,6 @@ spec fn BadAssets.culprit(self) -> [u8]? {
     :duplicate_name(name) | :bad_name(name) | :bad_file(name) => name
     :unknown_target(step) | :wrong_kind(step) | :contains_itself(step) => step.animation
     :too_large => none
+    :breaks_limit(breach) => breach.asset
   }
 }

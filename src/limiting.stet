@@ -2,6 +2,7 @@
 
 must not panic
 
+import ./assets { BreachOf }
 import ./bad_field { Field, Holder, Row, StepRow }
 import ./format_rules as rules
 import ./layout { Kind, Table }
@@ -16,6 +17,20 @@ pub fn check(block: [u8], limits: Limits) fails Breach {
   if limits.depth is not none or limits.steps is not none or limits.duration is not none {
     check_animations(block, limits)
   }
+}
+
+// Says which asset a breach is in.
+pub fn with_name(block: [u8], breach: Breach) -> BreachOf {
+  proved require rules.is_well_formed(block)
+
+  (record, step): (Int, Size?) = match breach.holder {
+    :row(row) => (record_at(block, row.table, row.position), none)
+    :step(row) => (record_at(block, :animations, row.animation), row.position)
+    :header | :directory(_) => panic("no limit is about the header")
+  }
+
+  asset = text_at(block, word(block, record))
+  BreachOf { asset, step, field: breach.field, reason: breach.reason }
 }
 
 // Fields are widened as they're read, so their sums are exact.

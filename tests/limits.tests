@@ -1,9 +1,9 @@
 // Examples of verifying and baking under limits.
 
-import ../baked { bake, verify_under }
+import ../baked { bake, bake_under, verify_under }
 import ../src/assets { Asset, Sprite, Step }
 import ../src/limits { Limits }
-import ../src/samples { animation, sound, sprite }
+import ../src/samples { animation, play, sound, sprite }
 
 const largest: u32 = 4_294_967_295
 
@@ -42,6 +42,11 @@ fn the_walk() -> List<u8> {
 fn verdict(block: [u8], limits: Limits) -> Text {
   verify_under(block, limits) catch refusal { return "{refusal}" }
   "approved"
+}
+
+fn refusal(assets: [Asset], limits: Limits) -> Text {
+  _ = bake_under(assets, limits) catch problem { return "{problem}" }
+  "baked"
 }
 
 const just_enough = Limits {
@@ -111,6 +116,8 @@ test "a file that isn't plain is refused" {
   block = bake([sprite(`../"x`, file)])
   expect verdict(block, Limits {}) == "approved"
   expect verdict(block, only_plain) == "sprites[0].image isn't a plain file name"
+  expect refusal([sprite(`../"x`, file)], only_plain)
+    == `the image of "../\"x" isn't a plain file name`
 
   // This string is a name too, which doesn't excuse it.
   expect verdict(bake([sound(file, file)]), only_plain) == "sounds[0].file isn't a plain file name"
@@ -158,4 +165,36 @@ test "a duration doesn't wrap at 32 bits" {
   block = bake([rectangle("far", largest, 0, 1, 0), animation("long", steps)])
   expect verdict(block, Limits { duration: largest })
     == "animations[0].steps[1].hold_ms goes over the duration limit of 4294967295"
+}
+
+test "limits don't change a block's bytes" {
+  with_the_walk(assets => { expect bake_under(assets, just_enough) == the_walk() })
+}
+
+test "baking names the asset that breaks a limit" {
+  for (limits, message) in [
+    (Limits { width: 31 }, `the width of "right" goes over the width limit of 31`),
+    (Limits { height: 23 }, `the height of "left" goes over the height limit of 23`),
+    (Limits { volume: 79, depth: 0 }, `the volume of "step" goes over the volume limit of 79`),
+    (Limits { depth: 0 }, `step 0 of "walk" goes over the depth limit of 0`),
+    (Limits { steps: 7 }, `step 1 of "walk" goes over the steps limit of 7`),
+    (Limits { duration: 239 }, `step 2 of "stride" goes over the duration limit of 239`),
+  ] {
+    with_the_walk(assets => { expect refusal(assets, limits) == message })
+  }
+
+  expect refusal([sound("a\n", "/")], only_plain) == `the file of "a\x0a" isn't a plain file name`
+}
+
+test "baking blames the animation that's stored first, and not the first by name" {
+  to_b = [play("b")]
+  to_c = [play("c")]
+  assets = [animation("a", to_b), animation("b", to_c), animation("c", [])]
+  expect refusal(assets, Limits { depth: 0 }) == `step 0 of "b" goes over the depth limit of 0`
+}
+
+test "baking gives its other refusals ahead of one for a limit" {
+  to_z = [play("z")]
+  expect refusal([sprite("a"), animation("z", to_z)], Limits { width: 0 })
+    == `step 0 of "z" makes that animation contain itself`
 }
