@@ -73,6 +73,17 @@ static_assert(sizeof(IndexEntry) == 12);
 // with it.
 struct BadField { std::string path, message; };
 
+// What a game asks of a block beyond its form. A limit that's left out allows anything, and a value
+// that equals its limit passes. README.md defines each.
+struct Limits {
+  // These bound a sprite's x + width, and its y + height.
+  std::optional<uint32_t> width{}, height{};
+  std::optional<uint32_t> volume{};
+  // These bound one playing of an animation, with all that it plays. A duration is in milliseconds.
+  std::optional<uint32_t> depth{}, steps{}, duration{};
+  bool plain_files = false;
+};
+
 // An approved block, which only `verify` can make. It borrows the bytes, so keep those alive and
 // unchanged for as long as it's used.
 class Table {
@@ -107,6 +118,7 @@ class Table {
 
  private:
   friend std::variant<Table, BadField> verify(std::span<const std::byte>);
+  friend std::variant<Table, BadField> verify(std::span<const std::byte>, const Limits&);
   explicit Table(const std::byte* base) : base_(base) {}
 
   template <class T> const T* at(Offset<T> offset) const {
@@ -132,6 +144,28 @@ std::optional<std::string> describe(auto try_text, auto value) {
   return std::string(text.data, text.size);
 }
 
+BadField describe_field(auto try_path, auto try_message, auto field) {
+  auto path = describe(try_path, field), message = describe(try_message, field);
+  if (!path || !message) return {"memory", "memory ran out while naming the bad field"};
+  return {std::move(*path), std::move(*message)};
+}
+
+// The library can't see addresses, so this one check is made here.
+inline std::optional<BadField> check_address(std::span<const std::byte> block) {
+  if (reinterpret_cast<uintptr_t>(block.data()) % alignof(Header) == 0) return std::nullopt;
+  return BadField{"address", "address of the block isn't a multiple of 4"};
+}
+
+inline baked_Limits for_library(const Limits& limits) {
+  auto given = [](std::optional<uint32_t> most) {
+    return baked_U32OrNone{most.has_value(), most.value_or(0)};
+  };
+  return {.width = given(limits.width), .height = given(limits.height),
+          .volume = given(limits.volume), .depth = given(limits.depth),
+          .steps = given(limits.steps), .duration = given(limits.duration),
+          .plain_files = limits.plain_files};
+}
+
 // An argument that may take its bytes with it when the statement ends. That's any temporary but a
 // span, or another type that says that it only borrows.
 template <class T>
@@ -151,22 +185,38 @@ inline std::optional<std::string> escaped(std::string_view text) {
 // from `new` or malloc are. Read a player's file into memory of your own, and don't map it, or they
 // could change it after it's approved.
 inline std::variant<Table, BadField> verify(std::span<const std::byte> block) {
-  // The library can't see addresses, so this one check is made here.
-  if (reinterpret_cast<uintptr_t>(block.data()) % alignof(Header) != 0) {
-    return BadField{"address", "address of the block isn't a multiple of 4"};
-  }
-
+  if (auto bad = detail::check_address(block)) return std::move(*bad);
   auto verdict = baked_verify({reinterpret_cast<const uint8_t*>(block.data()), block.size()});
   if (verdict.kind == baked_NothingOrBadField_ok) return Table(block.data());
+  return detail::describe_field(baked_try_BadField_path, baked_try_BadField_message, &verdict.failed);
+}
 
-  auto path = detail::describe(baked_try_BadField_path, &verdict.failed);
-  auto message = detail::describe(baked_try_BadField_message, &verdict.failed);
-  if (!path || !message) return BadField{"memory", "memory ran out while naming the bad field"};
-  return BadField{std::move(*path), std::move(*message)};
+// Judges the whole block's form in the same way, and then names the first field that breaks a limit.
+// This may take memory, though no more than the block's size.
+inline std::variant<Table, BadField> verify(std::span<const std::byte> block, const Limits& limits) {
+  if (auto bad = detail::check_address(block)) return std::move(*bad);
+
+  // A heap would take a kilobyte even for a smaller block. This call leaks nothing without one, since
+  // it holds no other memory when it asks for some.
+  const baked_Bytes bytes{reinterpret_cast<const uint8_t*>(block.data()), block.size()};
+  const baked_Limits given = detail::for_library(limits);
+  baked_NothingOrBadFieldOrBreach verdict;
+  if (baked_try_verify_under(nullptr, bytes, &given, &verdict) != baked_RETURNED) {
+    return BadField{"memory", "memory ran out while judging the limits"};
+  }
+
+  if (verdict.kind == baked_NothingOrBadFieldOrBreach_ok) return Table(block.data());
+  const baked_BadFieldOrBreach& bad = verdict.failed;
+  if (bad.kind == baked_BadFieldOrBreach_Breach) {
+    return detail::describe_field(baked_try_Breach_path, baked_try_Breach_message, &bad.Breach);
+  }
+
+  return detail::describe_field(baked_try_BadField_path, baked_try_BadField_message, &bad.BadField);
 }
 
 // A Table of a temporary's bytes would read freed memory.
-template <detail::TemporaryOwner T> void verify(T&&) = delete;  // Keep the bytes in a variable.
-void verify(detail::TemporaryOwnerInBraces) = delete;           // Keep the bytes in a variable.
+template <detail::TemporaryOwner T>
+void verify(T&&, const Limits& = {}) = delete;                             // Keep the bytes in a variable.
+void verify(detail::TemporaryOwnerInBraces, const Limits& = {}) = delete;  // Keep the bytes in a variable.
 
 }  // namespace baked

@@ -200,15 +200,74 @@ static void refuses_an_empty_or_misaligned_block() {
   Bytes shifted = baked_bytes(sample());
   shifted.insert(shifted.begin(), 2, std::byte{0});
   CHECK(std::get<BadField>(verify(std::span(shifted).subspan(2))).path == "address");
+  CHECK(std::get<BadField>(verify({}, {.depth = 1})).path == "header.magic");
+  CHECK(std::get<BadField>(verify(std::span(shifted).subspan(2), {.depth = 1})).path == "address");
+}
+
+static Assets the_walk() {
+  Assets assets;
+  assets.add_sprite("left", "hero.png", 0, 0, 16, 24);
+  assets.add_sprite("right", "hero.png", 16, 0, 16, 24);
+  assets.add_sound("step", "step.ogg", 80);
+  assets.add_animation("stride", {{Kind::sprite, "left", 120},
+                                  {Kind::sound, "step", 0},
+                                  {Kind::sprite, "right", 120}});
+  assets.add_animation("walk", {{Kind::animation, "stride", 0}, {Kind::animation, "stride", 20}});
+  return assets;
+}
+
+constexpr Limits just_enough{.width = 32, .height = 24, .volume = 80, .depth = 1, .steps = 8,
+                             .duration = 500, .plain_files = true};
+
+static std::string verdict_under(const Bytes& block, const Limits& limits) {
+  auto verdict = verify(block, limits);
+  auto* bad = std::get_if<BadField>(&verdict);
+  if (!bad) return "approved";
+  CHECK(bad->message.starts_with(bad->path + " "));
+  return bad->message;
+}
+
+static void verifies_under_each_limit() {
+  const Bytes block = baked_bytes(the_walk());
+  CHECK(std::get<Table>(verify(block, just_enough)).find<Sprite>("right")->x == 16);
+  for (const auto& [limits, message] : std::initializer_list<std::pair<Limits, std::string_view>>{
+           {{}, "approved"},
+           {{.width = 31}, "sprites[1].width goes over the width limit of 31"},
+           {{.height = 23}, "sprites[0].height goes over the height limit of 23"},
+           {{.volume = 79}, "sounds[0].volume goes over the volume limit of 79"},
+           {{.depth = 0}, "animations[1].steps[0].target goes over the depth limit of 0"},
+           {{.steps = 7}, "animations[1].steps[1].target goes over the steps limit of 7"},
+           {{.duration = 480}, "animations[1].steps[1].hold_ms goes over the duration limit of 480"},
+       }) {
+    CHECK(verdict_under(block, limits) == message);
+  }
+
+  Assets hostile;
+  hostile.add_sprite("far", "../../etc/passwd", 0xffff'ffff, 0, 1, 1);
+  const Bytes far = baked_bytes(hostile);
+  CHECK(verdict_under(far, {}) == "approved");
+  CHECK(verdict_under(far, {.plain_files = true}) == "sprites[0].image isn't a plain file name");
+  CHECK(verdict_under(far, {.width = 0xffff'ffff}) ==
+        "sprites[0].width goes over the width limit of 4294967295");
+
+  Bytes damaged = block;
+  damaged[damaged.size() - 8] = std::byte{3};
+  CHECK(verdict_under(damaged, {.width = 0}) == "index[4].kind isn't a kind of asset");
 }
 
 // In these, a T& is a variable, and a plain T is a temporary or what std::move gives.
 template <class T> constexpr bool is_taken = requires { verify(std::declval<T>()); };
 template <class T> constexpr bool is_taken_in_braces = requires { verify({std::declval<T>()}); };
+template <class T> constexpr bool is_taken_with_limits = requires { verify(std::declval<T>(), {}); };
 template <class T> constexpr bool gives_bytes = requires { std::declval<T>().bytes(); };
 
-template <class... T> constexpr bool all_taken = ((is_taken<T> && is_taken_in_braces<T>) && ...);
-template <class... T> constexpr bool none_taken = !((is_taken<T> || is_taken_in_braces<T>) || ...);
+// How many of the four ways to call verify compile: in braces or not, and with limits or not.
+template <class T>
+constexpr int ways_taken = is_taken<T> + is_taken_in_braces<T> + is_taken_with_limits<T> +
+                           requires { verify({std::declval<T>()}, {}); };
+
+template <class... T> constexpr bool all_taken = ((ways_taken<T> == 4) && ...);
+template <class... T> constexpr bool none_taken = ((ways_taken<T> == 0) && ...);
 template <class T> constexpr bool needs_a_name = all_taken<T&, const T&> && none_taken<T, const T>;
 template <class T> constexpr bool is_always_taken = all_taken<T&, const T&, T, const T>;
 
@@ -223,6 +282,7 @@ static_assert(needs_a_name<std::initializer_list<std::byte>>);
 static_assert(needs_a_name<ConvertsToSpan>);
 // Braces copy this one's span out of it, and a span doesn't say who owns its bytes.
 static_assert(all_taken<ExtendsSpan&> && !is_taken<ExtendsSpan> && !is_taken<const ExtendsSpan>);
+static_assert(!is_taken_with_limits<ExtendsSpan> && !is_taken_with_limits<const ExtendsSpan>);
 static_assert(is_always_taken<std::span<const std::byte>>);
 static_assert(is_always_taken<std::span<std::byte>>);
 static_assert(is_always_taken<std::span<std::byte, 140>>);
@@ -357,9 +417,12 @@ static void whatever_is_approved_can_be_read(const Bytes& original, unsigned see
     }
 
     auto verdict = verify(block);
+    const std::string limited = verdict_under(block, just_enough);
     if (auto* table = std::get_if<Table>(&verdict)) {
       read_everything(*table);
       approved += block != original;
+    } else {
+      CHECK(limited == std::get<BadField>(verdict).message);
     }
   }
 
@@ -380,11 +443,17 @@ static void works_on_several_threads_at_once() {
 
 // Set to a number of allocations, after which the library's next ones fail.
 static long allocations_left = -1;
-static bool has_memory() { return allocations_left < 0 || (allocations_left > 0 && allocations_left--); }
+static thread_local size_t bytes_asked_for = 0;
+
+static bool has_memory(size_t size) {
+  bytes_asked_for += size;
+  return allocations_left < 0 || (allocations_left > 0 && allocations_left--);
+}
+
 static const baked_Allocator scarce_allocator{
-    .allocate = [](size_t size) { return has_memory() ? std::malloc(size) : nullptr; },
-    .allocate_zeros = [](size_t size) { return has_memory() ? std::calloc(1, size) : nullptr; },
-    .resize = [](void* old, size_t size) { return has_memory() ? std::realloc(old, size) : nullptr; },
+    .allocate = [](size_t size) { return has_memory(size) ? std::malloc(size) : nullptr; },
+    .allocate_zeros = [](size_t size) { return has_memory(size) ? std::calloc(1, size) : nullptr; },
+    .resize = [](void* old, size_t size) { return has_memory(size) ? std::realloc(old, size) : nullptr; },
     .release = std::free,
 };
 
@@ -447,6 +516,34 @@ static void verifying_survives_running_out_of_memory() {
   }
 }
 
+static void verifying_under_limits_survives_running_out_of_memory() {
+  const Bytes block = baked_bytes(the_walk());
+  const auto shortage = "memory ran out while judging the limits";
+  CHECK(allocations_needed([&] { return verdict_under(block, just_enough); }, shortage) == 2);
+
+  // With both of those allocations, it finds the field and then can't name it.
+  Limits too_few = just_enough;
+  too_few.steps = 7;
+  for (long allowed : {0, 1, 2}) {
+    allocations_left = allowed;
+    const BadField bad = std::get<BadField>(verify(block, too_few));
+    allocations_left = -1;
+    CHECK(bad.path == "memory");
+    CHECK(bad.message == (allowed < 2 ? shortage : "memory ran out while naming the bad field"));
+  }
+}
+
+// Empty animations with short names have the most to keep for each byte.
+static void limits_take_no_more_memory_than_the_block() {
+  for (int count : {0, 1, 2, 5, 33, 1025, 70'000}) {
+    Assets assets;
+    for (int i = 0; i < count; i++) assets.add_animation(std::to_string(i), {});
+    const Bytes block = baked_bytes(assets);
+    bytes_asked_for = 0;
+    CHECK(verdict_under(block, just_enough) == "approved" && bytes_asked_for <= block.size());
+  }
+}
+
 static void refuses_a_block_with_no_memory_left() {
   allocations_left = 0;
   auto verdict = verify({});
@@ -474,6 +571,7 @@ int main() {
   a_table_gives_each_text_as_it_is_stored();
   passes_every_field_unchanged();
   refuses_an_empty_or_misaligned_block();
+  verifies_under_each_limit();
   borrows_bytes_that_are_kept_in_a_variable();
   each_block_gives_just_the_bytes_that_it_owns();
   a_block_that_was_moved_from_gives_no_bytes();
@@ -481,6 +579,8 @@ int main() {
   works_on_several_threads_at_once();
   baking_survives_running_out_of_memory();
   verifying_survives_running_out_of_memory();
+  verifying_under_limits_survives_running_out_of_memory();
+  limits_take_no_more_memory_than_the_block();
   refuses_a_block_with_no_memory_left();
   refuses_assets_with_no_memory_left();
 }

@@ -8,12 +8,11 @@ import ./format_rules as rules
 import ./layout { Kind, Table }
 import ./limits { Bound, Breach, Limit, Limits, is_plain }
 
+// This holds one allocation at a time, so a host that gives it no heap leaks nothing if one fails.
 pub fn check(block: [u8], limits: Limits) fails Breach {
   proved require rules.is_well_formed(block)
 
-  plain: List<Bool> = if limits.plain_files { judge_strings(block) } else { [] }
-  check_sprites(block, limits, plain)
-  check_sounds(block, limits, plain)
+  check_sprites_and_sounds(block, limits)
   if limits.depth is not none or limits.steps is not none or limits.duration is not none {
     check_animations(block, limits)
   }
@@ -80,6 +79,14 @@ inline fn check_amount(amount: Int, limit: Limit, given: u32?, holder: Holder, f
   if given is some(most) and amount > most {
     fail Breach { holder, field, reason: :over(Bound { limit, most }) }
   }
+}
+
+fn check_sprites_and_sounds(block: [u8], limits: Limits) fails Breach {
+  proved require rules.is_well_formed(block)
+
+  plain: List<Bool> = if limits.plain_files { judge_strings(block) } else { [] }
+  check_sprites(block, limits, plain)
+  check_sounds(block, limits, plain)
 }
 
 fn check_sprites(block: [u8], limits: Limits, plain: [Bool]) fails Breach {

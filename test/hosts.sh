@@ -34,6 +34,7 @@ END
 }
 
 does_not_compile 'auto verdict = baked::verify(load());' verify
+does_not_compile 'auto verdict = baked::verify(load(), {.depth = 8});' verify
 does_not_compile 'auto verdict = baked::verify(std::get<baked::Block>(assets.bake()).bytes());' bytes
 
 compile demo -O2
