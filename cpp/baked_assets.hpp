@@ -84,13 +84,16 @@ class [[gnu::visibility("default")]] Assets {
     assets_.push_back({keep(name), {.kind = baked_Content_animation, .animation = slice}});
   }
 
-  std::variant<Block, BadAssets> bake() const {
+  // Refuses assets whose block `verify` would refuse under these limits. They don't change its bytes.
+  std::variant<Block, BadAssets> bake(const Limits& limits = {}) const {
     // With a heap of its own, a call that runs out of memory returns, and leaks nothing.
     detail::Heap heap(new baked_Heap{});
     baked_U8ListOrBadAssets result;
-    if (baked_try_bake(heap.get(), {assets_.data(), assets_.size()}, &result) != baked_RETURNED) {
-      return stopped();
-    }
+
+    // A step of an unknown kind is refused below, and that comes ahead of any limit.
+    const baked_Limits given = detail::for_library(steps_of_unknown_kind_.empty() ? limits : Limits{});
+    const baked_AssetSlice assets{assets_.data(), assets_.size()};
+    if (baked_try_bake_under(heap.get(), assets, &given, &result) != baked_RETURNED) return stopped();
 
     if (result.kind != baked_U8ListOrBadAssets_ok) {
       auto message = detail::describe(baked_try_BadAssets_message, &result.failed);

@@ -28,13 +28,13 @@ static Assets sample() {
   return assets;
 }
 
-static Bytes baked_bytes(const Assets& assets) {
-  Block block = std::get<Block>(assets.bake());
+static Bytes baked_bytes(const Assets& assets, const Limits& limits = {}) {
+  Block block = std::get<Block>(assets.bake(limits));
   return {block.bytes().begin(), block.bytes().end()};
 }
 
-static std::string refusal(const Assets& assets) {
-  return std::get<BadAssets>(assets.bake()).message;
+static std::string refusal(const Assets& assets, const Limits& limits = {}) {
+  return std::get<BadAssets>(assets.bake(limits)).message;
 }
 
 static void reads_a_baked_block_in_place() {
@@ -153,6 +153,15 @@ static void every_message_escapes_any_name() {
     CHECK(with_step(Kind::sound, name) == step + " names an asset of another kind");
     CHECK(with_step(Kind::animation, name) == step + " makes that animation contain itself");
     CHECK(with_step(Kind(7), name) == step + " isn't for a sprite, a sound or an animation");
+
+    Assets limited;
+    limited.add_sprite("dot", "a.png", 0, 0, 1, 1);
+    limited.add_animation(name, {{Kind::sprite, "dot", 1}});
+    CHECK(refusal(limited, {.steps = 0}) == step + " goes over the steps limit of 0");
+    limited = Assets();
+    limited.add_sound(name, "/", 1);
+    CHECK(refusal(limited, {.plain_files = true}) ==
+          "the file of " + quoted + " isn't a plain file name");
   }
 }
 
@@ -253,6 +262,17 @@ static void verifies_under_each_limit() {
   Bytes damaged = block;
   damaged[damaged.size() - 8] = std::byte{3};
   CHECK(verdict_under(damaged, {.width = 0}) == "index[4].kind isn't a kind of asset");
+}
+
+static void bakes_under_limits() {
+  Assets assets = the_walk();
+  CHECK(baked_bytes(assets, just_enough) == baked_bytes(assets));
+  CHECK(refusal(assets, {.volume = 79, .depth = 0}) ==
+        R"(the volume of "step" goes over the volume limit of 79)");
+  CHECK(refusal(assets, {.steps = 7}) == R"(step 1 of "walk" goes over the steps limit of 7)");
+
+  assets.add_animation("z", {{Kind(7), "left", 0}});
+  CHECK(refusal(assets, {.width = 0}) == R"(step 0 of "z" isn't for a sprite, a sound or an animation)");
 }
 
 // In these, a T& is a variable, and a plain T is a temporary or what std::move gives.
@@ -470,9 +490,9 @@ static long allocations_needed(auto call, std::string_view shortage) {
   }
 }
 
-static void bake_with_scarce_memory(const Assets& assets) {
+static void bake_with_scarce_memory(const Assets& assets, const Limits& limits = {}) {
   auto block_or_message = [&] {
-    auto result = assets.bake();
+    auto result = assets.bake(limits);
     if (auto* bad = std::get_if<BadAssets>(&result)) return bad->message;
     auto bytes = std::get<Block>(result).bytes();
     return std::string(reinterpret_cast<const char*>(bytes.data()), bytes.size());
@@ -484,6 +504,8 @@ static void baking_survives_running_out_of_memory() {
   Assets good = sample();
   for (int i = 0; i < 5000; i++) good.add_sound(std::to_string(i), "x.ogg", 1);
   bake_with_scarce_memory(good);
+  bake_with_scarce_memory(good, just_enough);
+  bake_with_scarce_memory(good, {.steps = 0, .plain_files = true});
 
   // Between them, these have every fault but that of being too large.
   for (const std::string& name : {"new"s, "hero"s, "bad\xff"s, std::string(100'000, 'n')}) {
@@ -572,6 +594,7 @@ int main() {
   passes_every_field_unchanged();
   refuses_an_empty_or_misaligned_block();
   verifies_under_each_limit();
+  bakes_under_limits();
   borrows_bytes_that_are_kept_in_a_variable();
   each_block_gives_just_the_bytes_that_it_owns();
   a_block_that_was_moved_from_gives_no_bytes();
