@@ -33,13 +33,13 @@ fn with_the_walk<E>(use: fn([Asset]) fails E) {
   ])
 }
 
-fn the_walk() -> List<u8> {
+pub fn the_walk() -> List<u8> {
   var block = List<u8>()
   with_the_walk(assets => { block = bake(assets) })
   block
 }
 
-fn verdict(block: [u8], limits: Limits) -> Text {
+pub fn verdict(block: [u8], limits: Limits) -> Text {
   verify_under(block, limits) catch refusal { return "{refusal}" }
   "approved"
 }
