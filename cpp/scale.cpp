@@ -34,11 +34,11 @@ static double best_ms(int runs, auto work) {
   return best;
 }
 
-struct Timing { size_t size; double bake_ms, verify_ms; };
+struct Timing { size_t size; double bake_ms, verify_ms, limited_ms; };
 
 static void report(const char* title, Timing timing) {
-  std::printf("%-28s %7.1f MB   bake %7.1f ms   verify %6.2f ms\n", title, timing.size / 1e6,
-              timing.bake_ms, timing.verify_ms);
+  std::printf("%-28s %7.1f MB   bake %7.1f ms   verify %6.2f ms   with limits %6.2f ms\n", title,
+              timing.size / 1e6, timing.bake_ms, timing.verify_ms, timing.limited_ms);
 }
 
 static double time_verifying(std::span<const std::byte> block, size_t asset_count) {
@@ -47,11 +47,22 @@ static double time_verifying(std::span<const std::byte> block, size_t asset_coun
   });
 }
 
+// Every table here keeps these, so all of it is judged. Some take too many steps for any limit.
+constexpr uint32_t most = 0xffff'ffff;
+constexpr Limits generous{.width = most, .height = most, .volume = most, .depth = most,
+                          .duration = most, .plain_files = true};
+
+static double time_with_limits(std::span<const std::byte> block) {
+  return best_ms(3, [&] {
+    check(std::holds_alternative<Table>(verify(block, generous)), "the limits are kept");
+  });
+}
+
 static Timing time_assets(const Assets& assets, size_t asset_count) {
   std::variant<Block, BadAssets> result = BadAssets{};
   double bake_ms = best_ms(1, [&] { result = assets.bake(); });
   auto block = std::get<Block>(result).bytes();
-  return {block.size(), bake_ms, time_verifying(block, asset_count)};
+  return {block.size(), bake_ms, time_verifying(block, asset_count), time_with_limits(block)};
 }
 
 // Times one shape of table at this size, and at a fraction of it.
@@ -61,6 +72,7 @@ static void check_growth(const char* title, int size, Timing time_shape(int size
   report("  and a hundredth of that", small);
   double limit = allowed_slowdown * double(large.size) / double(small.size);
   check(large.verify_ms <= limit * small.verify_ms, "verifying grows with the block's size");
+  check(large.limited_ms <= limit * small.limited_ms, "so does verifying with limits");
   check(large.bake_ms <= limit * small.bake_ms, "baking grows with the block's size");
 }
 
@@ -108,7 +120,7 @@ static Timing time_deep_nesting(int depth) { return time_assets(nested(depth, fa
 
 static Timing time_long_names(int shared) {
   Assets assets;
-  for (int n = 0; n < 1000; n++) assets.add_sound(std::string(shared, 'x') + name("é", n), "", 1);
+  for (int n = 0; n < 1000; n++) assets.add_sound(std::string(shared, 'x') + name("é", n), "f", 1);
   return time_assets(assets, 1000);
 }
 
@@ -117,6 +129,41 @@ static Timing time_long_animation(int length) {
   assets.add_animation("rest", {});
   assets.add_animation("long", std::vector<NamedStep>(length, {Kind::animation, "rest", 1}));
   return time_assets(assets, 2);
+}
+
+// Baking reads a file once for each asset that has it, so these are given theirs afterward.
+static Timing time_shared_file(int count) {
+  Assets assets;
+  assets.add_sprite("a", std::string(count * 10, 'f'), 0, 0, 1, 1);
+  for (int n = 0; n < count; n++) {
+    assets.add_sprite(name("sprite_", n), "f", 0, 0, 1, 1);
+    assets.add_sound(name("sound_", n), "f", 1);
+  }
+
+  std::variant<Block, BadAssets> result = BadAssets{};
+  double bake_ms = best_ms(1, [&] { result = assets.bake(); });
+  auto baked = std::get<Block>(result).bytes();
+  std::vector<std::byte> block(baked.begin(), baked.end());
+  Table table = std::get<Table>(verify(block));
+  const Offset<String> file = table.find<Sprite>("a")->image;
+  for (const Sprite& sprite : table.sprites()) const_cast<Sprite&>(sprite).image = file;
+  for (const Sound& sound : table.sounds()) const_cast<Sound&>(sound).file = file;
+  return {block.size(), bake_ms, time_verifying(block, 2 * count + 1), time_with_limits(block)};
+}
+
+// Each animation but the first plays the one before it, and waits 1 ms.
+static void check_limits_on_a_long_chain() {
+  Assets assets;
+  assets.add_animation("a0", {});
+  for (int n = 1; n < 1'000'000; n++) {
+    assets.add_animation(name("a", n), {{Kind::animation, name("a", n - 1), 1}});
+  }
+
+  const Limits enough{.depth = 999'999, .steps = 999'999, .duration = 999'999};
+  Block block = std::get<Block>(assets.bake(enough));
+  check(std::holds_alternative<Table>(verify(block.bytes(), enough)), "a chain at its limits");
+  check(std::get<BadField>(verify(block.bytes(), {.depth = 999'998})).path ==
+            "animations[999999].steps[0].target", "a chain that's one too deep");
 }
 
 // This calls the C interface, so that a thousand animations can share one list of steps.
@@ -140,14 +187,16 @@ static void time_largest_block() {
       assets.push_back(
           {bytes(text), {.kind = baked_Content_animation, .animation = {steps.data(), each}}});
     }
-    return baked_bake({assets.data(), assets.size()});
+    const baked_Limits limits = detail::for_library(generous);
+    return baked_bake_under({assets.data(), assets.size()}, &limits);
   };
 
   baked_U8ListOrBadAssets result;
   double bake_ms = best_ms(1, [&] { result = bake(); });
   check(result.kind == baked_U8ListOrBadAssets_ok && result.ok.size == largest, "the largest block");
   auto block = std::as_bytes(std::span(result.ok.data, largest));
-  report("the largest block", {largest, bake_ms, time_verifying(block, count + 1)});
+  report("the largest block",
+         {largest, bake_ms, time_verifying(block, count + 1), time_with_limits(block)});
   baked_drop_U8List(&result.ok);
 
   file += 'f';
@@ -161,6 +210,8 @@ int main(int argc, char** argv) {
   check_growth("nested a million deep", 1'000'000, time_deep_nesting);
   check_growth("names that share 50 KB", 50'000, time_long_names);
   check_growth("an animation of 5M steps", 5'000'000, time_long_animation);
+  check_growth("a shared file name of 2 MB", 200'000, time_shared_file);
+  check_limits_on_a_long_chain();
   auto cycle = nested(1'000'000, true).bake();
   check(std::get<BadAssets>(cycle).message.ends_with("contain itself"), "a long cycle");
   if (argc == 2 && argv[1] == std::string_view("--largest")) time_largest_block();
