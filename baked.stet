@@ -8,6 +8,7 @@ import ./src/baking
 import ./src/content_rules
 import ./src/field_rules
 import ./src/format_rules
+import ./src/limit_rules { is_first_breach, keeps_limits }
 import ./src/limiting
 import ./src/limits { Breach, Limits }
 import ./src/verifying
@@ -27,6 +28,13 @@ export fn bake(assets: [Asset]) -> List<u8> fails BadAssets {
 // Bakes the assets as `bake` does, and then refuses them if `verify_under` would refuse their
 // block.
 export fn bake_under(assets: [Asset], limits: Limits) -> List<u8> fails BadAssets {
+  claim if succeeds {
+    format_rules.is_well_formed(result) and keeps_limits(result, limits)
+  }
+
+  claim never panics
+  claim terminates
+
   block = bake(assets)
   limiting.check(block, limits) catch breach {
     fail :breaks_limit(limiting.with_name(block, breach))
@@ -49,6 +57,16 @@ export fn verify(block: [u8]) fails BadField {
 // Judges the whole block's form as `verify` does, and then fails with the first field that breaks a
 // limit.
 export fn verify_under(block: [u8], limits: Limits) fails BadField | Breach {
+  spec has_good_form = format_rules.is_well_formed(block)
+  claim succeeds == (has_good_form and keeps_limits(block, limits))
+  claim if fails BadField(bad) {
+    not has_good_form and field_rules.is_first_bad_field(block, bad)
+  }
+
+  claim if fails Breach(breach) { has_good_form and is_first_breach(block, limits, breach) }
+  claim never panics
+  claim terminates
+
   verifying.verify(block)
   limiting.check(block, limits)
 }

@@ -1,13 +1,15 @@
-// What a game can rely on in the two calls that it makes. The laws about approved blocks are worded
+// What a game can rely on in the calls that it makes. The laws about approved blocks are worded
 // by what a reader does, and not by what the verifier tests, so they'd catch a check that both it
 // and the format left out.
 
-import ./baked { bake, verify }
+import ./baked { bake, bake_under, verify, verify_under }
 import ./src/assets { Asset }
 import ./src/bad_field { BadField }
 import ./src/baking
 import ./src/field_rules { is_first_bad_field }
 import ./src/format_rules as rules { Part, bytes_for, count, is_record, row, text_of, word }
+import ./src/limit_rules { is_first_breach, names_breach }
+import ./src/limits { Breach, Limits }
 
 // The same assets bake to identical bytes in any order, or else are refused in the same way.
 pub proof fn order_is_ignored(a: [Asset], b: [Asset]) {
@@ -299,4 +301,126 @@ proof fn strings_rise(block: [u8], i: Int, j: Int) {
   decreases j
 
   if i < j - 1 { strings_rise(block, i, j - 1) }
+}
+
+// A block that `verify` refuses gets the same refusal under any limits. So one that's approved
+// under limits is approved without them, and the laws above hold of it.
+pub proof fn form_is_judged_first(block: [u8], limits: Limits) {
+  claim if verify(block) fails bad {
+    verify_under(block, limits) fails BadField(other) and other == bad
+  }
+
+  claim if verify(block) succeeds { verify_under(block, Limits {}) succeeds }
+}
+
+// Just one field and reason fit the definition of a first breach.
+pub proof fn first_breach_is_unique(block: [u8], limits: Limits, a: Breach, b: Breach) {
+  require is_first_breach(block, limits, a), is_first_breach(block, limits, b)
+  claim a == b
+
+  if a.holder is :step(first) and b.holder is :step(second) {
+    i = first.animation
+    limit_rules.totals_never_fall(block, i, first.position + 1, limit_rules.step_count(block, i))
+    k = second.animation
+    limit_rules.totals_never_fall(block, k, second.position + 1, limit_rules.step_count(block, k))
+    if first.position < second.position {
+      limit_rules.totals_never_fall(block, i, first.position + 1, second.position)
+    } else if second.position < first.position {
+      limit_rules.totals_never_fall(block, i, second.position + 1, first.position)
+    }
+  }
+}
+
+// Baking under limits gives `bake`'s refusal if it has one. Otherwise it gives the same bytes if
+// they're approved under those limits, and else names the same field and reason.
+pub proof fn baking_and_verifying_agree(assets: [Asset], limits: Limits) {
+  claim if bake(assets) fails problem {
+    bake_under(assets, limits) fails other and other == problem
+  }
+
+  claim if bake(assets) returns block and verify_under(block, limits) succeeds {
+    bake_under(assets, limits) returns other and other == block
+  }
+
+  claim if bake(assets) returns block and verify_under(block, limits) fails Breach(breach) {
+    bake_under(assets, limits) fails :breaks_limit(named) and names_breach(block, breach, named)
+  }
+
+  claim if bake_under(assets, limits) returns block { verify_under(block, limits) succeeds }
+}
+
+pub proof fn order_is_ignored_under_limits(a: [Asset], b: [Asset], limits: Limits) {
+  require is_permutation(a, b)
+  claim if bake_under(a, limits) returns block {
+    bake_under(b, limits) returns other and other == block
+  }
+
+  claim if bake_under(a, limits) fails problem {
+    bake_under(b, limits) fails other and other == problem
+  }
+
+  order_is_ignored(a, b)
+}
+
+// A step that a player took, how many animations it had entered by then, and how long it waited.
+pub spec data Taken { level: Int, wait_ms: Int }
+
+// The steps that a player finishes in playing the first n of the animation at this offset. It
+// follows any step whose kind says to, and `fuel` only bounds how deep it will go, so that this
+// ends.
+pub spec fn playing(block: [u8], animation: Int, n: Int, level: Int, fuel: Int) -> [Taken] {
+  decreases (fuel, n)
+
+  if n <= 0 { return [] }
+  step = word(block, animation + 4) + 12 * (n - 1)
+  before = playing(block, animation, n - 1, level, fuel)
+  wait_ms = word(block, step + 8)
+  if part_for_kind(word(block, step)) is not :animations or fuel <= 0 {
+    return before + [Taken { level, wait_ms }]
+  }
+
+  inner = word(block, step + 4)
+  before
+    + playing(block, inner, word(block, inner + 8), level + 1, fuel - 1)
+    + [Taken { level: level + 1, wait_ms }]
+}
+
+// However deep a player is willing to go, no animation takes it past the limits.
+pub proof fn playing_stays_within_limits(block: [u8], limits: Limits, i: Int, fuel: Int) {
+  require verify_under(block, limits) succeeds
+  require 0 <= i < count(block, :animations)
+
+  spec animation = row(block, :animations, i)
+  spec taken = playing(block, animation, word(block, animation + 8), 0, fuel)
+  claim if limits.depth is some(most) {
+    every step in taken { step.level <= most }
+  }
+
+  claim if limits.steps is some(most) { taken.size <= most }
+  claim if limits.duration is some(most) { taken.sum(step => step.wait_ms) <= most }
+
+  totals_bound_playing(block, i, word(block, animation + 8), 0, fuel)
+}
+
+proof fn totals_bound_playing(block: [u8], i: Int, n: Int, level: Int, fuel: Int) {
+  require rules.is_well_formed(block), 0 <= i < count(block, :animations)
+  require n <= limit_rules.step_count(block, i)
+
+  spec animation = row(block, :animations, i)
+  spec taken = playing(block, animation, n, level, fuel)
+  claim every step in taken { step.level <= level + limit_rules.depth(block, i, n) }
+  claim taken.size <= limit_rules.steps(block, i, n)
+  claim taken.sum(step => step.wait_ms) <= limit_rules.duration(block, i, n)
+
+  decreases (i, n)
+
+  if n > 0 {
+    prove rules.is_good_animation(block, i)
+    prove rules.is_good_step(block, animation, n - 1)
+    totals_bound_playing(block, i, n - 1, level, fuel)
+    if limit_rules.played(block, i, n - 1) is some(inner) {
+      prove row(block, :animations, inner) == word(block, limit_rules.step_at(block, i, n - 1) + 4)
+      totals_bound_playing(block, inner, limit_rules.step_count(block, inner), level + 1, fuel - 1)
+    }
+  }
 }

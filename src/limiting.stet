@@ -6,11 +6,14 @@ import ./assets { BreachOf }
 import ./bad_field { Field, Holder, Row, StepRow }
 import ./format_rules as rules
 import ./layout { Kind, Table }
+import ./limit_rules { animations_fit, sounds_fit, sprites_fit, step_count, steps_fit }
 import ./limits { Bound, Breach, Limit, Limits, is_plain }
 
 // This holds one allocation at a time, so a host that gives it no heap leaks nothing if one fails.
 pub fn check(block: [u8], limits: Limits) fails Breach {
   proved require rules.is_well_formed(block)
+  claim succeeds == limit_rules.keeps_limits(block, limits)
+  claim if fails breach { limit_rules.is_first_breach(block, limits, breach) }
 
   check_sprites_and_sounds(block, limits)
   if limits.depth is not none or limits.steps is not none or limits.duration is not none {
@@ -18,14 +21,36 @@ pub fn check(block: [u8], limits: Limits) fails Breach {
   }
 }
 
+spec fn is_in_an_asset(block: [u8], breach: Breach) -> Bool {
+  match breach.holder {
+    :row(row) => (row.table is :sprites and row.position < rules.count(block, :sprites))
+      or (row.table is :sounds and row.position < rules.count(block, :sounds))
+    :step(row) => row.animation < rules.count(block, :animations)
+    :header | :directory(_) => false
+  }
+}
+
 // Says which asset a breach is in.
 pub fn with_name(block: [u8], breach: Breach) -> BreachOf {
   proved require rules.is_well_formed(block)
+  proved require is_in_an_asset(block, breach)
+  claim limit_rules.names_breach(block, breach, result)
 
   (record, step): (Int, Size?) = match breach.holder {
     :row(row) => (record_at(block, row.table, row.position), none)
     :step(row) => (record_at(block, :animations, row.animation), row.position)
     :header | :directory(_) => panic("no limit is about the header")
+  }
+
+  prove rules.links_to_string(block, record) by {
+    if breach.holder is :step(row) { prove rules.is_good_animation(block, row.animation) }
+    if breach.holder is :row(row) {
+      prove rules.has_good_name_and_file(
+        block,
+        if row.table is :sprites { :sprites } else { :sounds },
+        row.position,
+      )
+    }
   }
 
   asset = text_at(block, word(block, record))
@@ -51,15 +76,26 @@ inline fn position_of(block: [u8], table: Table, offset: Int) -> Int {
   (offset - start_of(block, table)) / table.record_size
 }
 
-inline fn text_at(block: [u8], string: Int) -> [u8] {
+fn text_at(block: [u8], string: Int) -> [u8] {
+  proved require rules.is_well_formed(block), rules.is_record(block, :strings, string)
+  claim result == rules.text_of(block, string)
+
+  prove rules.is_good_string(block, (string - rules.start(block, :strings)) / 8)
   start = word(block, string)
   block[start..start + word(block, string + 4)]
+}
+
+spec fn are_judged(block: [u8], plain: [Bool]) -> Bool {
+  plain.size == rules.count(block, :strings) and every i in 0..plain.size {
+    plain[i] == limit_rules.is_plain_file(rules.text_of(block, rules.row(block, :strings, i)))
+  }
 }
 
 // Returns whether each string is a plain file name. Any number of records may share a long one, so
 // reading it for each of them would take quadratic time.
 fn judge_strings(block: [u8]) -> List<Bool> {
   proved require rules.is_well_formed(block)
+  claim are_judged(block, result)
 
   List.filled_by(
     count_of(block, :strings),
@@ -83,6 +119,9 @@ inline fn check_amount(amount: Int, limit: Limit, given: u32?, holder: Holder, f
 
 fn check_sprites_and_sounds(block: [u8], limits: Limits) fails Breach {
   proved require rules.is_well_formed(block)
+  spec sprites_pass = sprites_fit(block, limits, rules.count(block, :sprites))
+  claim succeeds == (sprites_pass and sounds_fit(block, limits, rules.count(block, :sounds)))
+  claim if fails breach { limit_rules.is_first_breach(block, limits, breach) }
 
   plain: List<Bool> = if limits.plain_files { judge_strings(block) } else { [] }
   check_sprites(block, limits, plain)
@@ -91,8 +130,14 @@ fn check_sprites_and_sounds(block: [u8], limits: Limits) fails Breach {
 
 fn check_sprites(block: [u8], limits: Limits, plain: [Bool]) fails Breach {
   proved require rules.is_well_formed(block)
+  proved require not limits.plain_files or are_judged(block, plain)
+  claim succeeds == sprites_fit(block, limits, rules.count(block, :sprites))
+  claim if fails breach { limit_rules.is_first_in_sprites(block, limits, breach) }
 
   for i in 0..count_of(block, :sprites) {
+    invariant sprites_fit(block, limits, i)
+
+    prove rules.has_good_name_and_file(block, :sprites, i)
     holder = Holder.row(Row { table: :sprites, position: i })
     at = record_at(block, :sprites, i)
     if limits.plain_files { check_file(block, at + 4, plain, holder, :image) }
@@ -105,8 +150,14 @@ fn check_sprites(block: [u8], limits: Limits, plain: [Bool]) fails Breach {
 
 fn check_sounds(block: [u8], limits: Limits, plain: [Bool]) fails Breach {
   proved require rules.is_well_formed(block)
+  proved require not limits.plain_files or are_judged(block, plain)
+  claim succeeds == sounds_fit(block, limits, rules.count(block, :sounds))
+  claim if fails breach { limit_rules.is_first_in_sounds(block, limits, breach) }
 
   for i in 0..count_of(block, :sounds) {
+    invariant sounds_fit(block, limits, i)
+
+    prove rules.has_good_name_and_file(block, :sounds, i)
     holder = Holder.row(Row { table: :sounds, position: i })
     at = record_at(block, :sounds, i)
     if limits.plain_files { check_file(block, at + 4, plain, holder, :file) }
@@ -118,6 +169,17 @@ fn check_sounds(block: [u8], limits: Limits, plain: [Bool]) fails Breach {
 // these take no more room than an animation's record, however large the real ones are.
 data Totals { depth: u32 = 0, steps: u32 = 0, duration: u32 = 0 }
 
+// Whether these are the totals of the first n steps of animation i.
+spec fn Totals.describe(self, block: [u8], limits: Limits, i: Int, n: Int) -> Bool {
+  (limits.depth is none or @depth == limit_rules.depth(block, i, n))
+    and (limits.steps is none or @steps == limit_rules.steps(block, i, n))
+    and (limits.duration is none or @duration == limit_rules.duration(block, i, n))
+}
+
+spec fn are_known(block: [u8], limits: Limits, known: [Totals], n: Int) -> Bool {
+  known.size == n and every i in 0..n { known[i].describe(block, limits, i, step_count(block, i)) }
+}
+
 // Returns what to keep of a running total, unless it's over its limit.
 inline fn tally(total: Int, limit: Limit, given: u32?, holder: Holder, field: Field) -> u32
     fails Breach {
@@ -128,19 +190,37 @@ inline fn tally(total: Int, limit: Limit, given: u32?, holder: Holder, field: Fi
 // Each animation comes after those that it plays, so their totals are known and nothing is played.
 fn check_animations(block: [u8], limits: Limits) fails Breach {
   proved require rules.is_well_formed(block)
+  claim succeeds == animations_fit(block, limits, rules.count(block, :animations))
+  claim if fails breach { limit_rules.is_first_in_animations(block, limits, breach) }
 
   var known = List<Totals>()
   known.reserve_exact(count_of(block, :animations))
-  for i in 0..count_of(block, :animations) { known.push(add_up(block, limits, known, i)) }
+  for i in 0..count_of(block, :animations) {
+    invariant are_known(block, limits, known, i) and animations_fit(block, limits, i)
+
+    known.push(add_up(block, limits, known, i))
+  }
 }
 
 // Returns the totals of animation i, given those of the animations before it.
 fn add_up(block: [u8], limits: Limits, known: [Totals], i: Size) -> Totals fails Breach {
   proved require rules.is_well_formed(block)
+  proved require i < rules.count(block, :animations), are_known(block, limits, known, i)
+  claim succeeds == steps_fit(block, limits, i, step_count(block, i))
+  claim if succeeds { result.describe(block, limits, i, step_count(block, i)) }
+  claim if fails breach { limit_rules.is_first_in_steps(block, limits, i, breach) }
 
+  prove rules.is_good_animation(block, i)
   animation = record_at(block, :animations, i)
   var totals = Totals {}
   for j in 0..word(block, animation + 8) {
+    invariant totals.describe(block, limits, i, j) and steps_fit(block, limits, i, j)
+
+    prove rules.is_good_step(block, animation, j)
+
+    // So if this step goes over a limit, the whole animation does.
+    proof limit_rules.totals_never_fall(block, i, j + 1, step_count(block, i))
+
     holder = Holder.step(StepRow { animation: i, position: j })
     at = word(block, animation + 4) + j * Table.steps.record_size
     var depth = Int(totals.depth), steps = Int(totals.steps) + 1, duration = Int(totals.duration)

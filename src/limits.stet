@@ -1,6 +1,7 @@
 // What a game may ask of a block beyond its form, and how a field falls short of that.
 
 import ./bad_field { Field, Holder }
+import ./limit_rules { has_part_before, is_barred, is_plain_file }
 
 // A limit that's left out allows anything. A value that equals its limit passes.
 pub data Limits {
@@ -22,8 +23,15 @@ pub type Limit = width | height | volume | depth | steps | duration
 // Whether this is one or more parts joined by slashes, where no part is empty, ends in a dot or a
 // space, or has a backslash, a colon or a control character. It has to be UTF-8.
 pub fn is_plain(file: [u8]) -> Bool {
+  claim result == is_plain_file(file)
+
   var previous: u8 = '/'
-  for byte in file {
+  for i, byte in file {
+    invariant previous == if i == 0 { '/' } else { file[i - 1] }
+    invariant every k in 0..i {
+      not is_barred(file, k) and (file[k] != '/' or has_part_before(file, k))
+    }
+
     if byte is '\\' | ':' | 0..=0x1f | 0x7f { return false }
     if previous == 0xc2 and byte <= 0x9f { return false }  // This is U+0080 to U+009F.
     if byte == '/' and not can_end_a_part(previous) { return false }
