@@ -415,7 +415,6 @@ proof fn totals_bound_playing(block: [u8], i: Int, n: Int, level: Int, fuel: Int
   decreases (i, n)
 
   if n > 0 {
-    prove rules.is_good_animation(block, i)
     prove rules.is_good_step(block, animation, n - 1)
     totals_bound_playing(block, i, n - 1, level, fuel)
     if limit_rules.played(block, i, n - 1) is some(inner) {

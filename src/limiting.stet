@@ -196,6 +196,7 @@ fn check_animations(block: [u8], limits: Limits) fails Breach {
   var known = List<Totals>()
   known.reserve_exact(count_of(block, :animations))
   for i in 0..count_of(block, :animations) {
+    // The animations so far fit, and their totals are kept.
     invariant are_known(block, limits, known, i) and animations_fit(block, limits, i)
 
     known.push(add_up(block, limits, known, i))

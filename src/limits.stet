@@ -26,12 +26,7 @@ pub fn is_plain(file: [u8]) -> Bool {
   claim result == is_plain_file(file)
 
   var previous: u8 = '/'
-  for i, byte in file {
-    invariant previous == if i == 0 { '/' } else { file[i - 1] }
-    invariant every k in 0..i {
-      not is_barred(file, k) and (file[k] != '/' or has_part_before(file, k))
-    }
-
+  for byte in file {
     if byte is '\\' | ':' | 0..=0x1f | 0x7f { return false }
     if previous == 0xc2 and byte <= 0x9f { return false }  // This is U+0080 to U+009F.
     if byte == '/' and not can_end_a_part(previous) { return false }
