@@ -38,7 +38,58 @@ This builds the library and cpp/demo.cpp, which bakes a file, loads it and plays
     dist/demo bake dist/sample.bin
     dist/demo play dist/sample.bin walk
 
-The two headers in cpp/ wrap `baked_bake`, `baked_verify` and `baked_escaped`, from the generated baked.h. These calls may run on any thread, and keep no state.
+The two headers in cpp/ wrap `baked_bake_under`, `baked_verify`, `baked_verify_under` and `baked_escaped`, from the generated baked.h. These calls may run on any thread, and keep no state.
+
+## Limits on a player's table
+A block of good form can still hurt a game, with a file such as `../../secret` or an animation that takes centuries. So give limits when you load a player's table.
+
+```cpp
+#include <filesystem>
+#include <fstream>
+#include <iostream>
+#include <vector>
+#include "baked_table.hpp"
+
+constexpr baked::Limits mod_limits{
+    .width = 4096, .height = 4096,  // The largest texture that this game loads
+    .volume = 100,
+    .depth = 8, .steps = 10'000, .duration = 60'000,
+    .plain_files = true,
+};
+
+int main() {
+  const char* path = "mods/table.bin";
+  std::error_code error;
+  const auto size = std::filesystem::file_size(path, error);
+  if (error || size > 16 << 20) return 1;  // No limit bounds the block's own size.
+  std::vector<std::byte> bytes(size);
+  std::ifstream file(path, std::ios::binary);
+  if (!file.read(reinterpret_cast<char*>(bytes.data()), std::ssize(bytes))) return 1;
+
+  auto verdict = baked::verify(bytes, mod_limits);
+  if (auto* bad = std::get_if<baked::BadField>(&verdict)) {
+    std::cerr << bad->message << "\n";  // Such as "sounds[0].volume goes over the volume limit of 100".
+    return 1;
+  }
+
+  std::cout << std::get<baked::Table>(verdict).index().size() << " assets\n";
+}
+```
+
+Any limit may be left out. Each number is from 0 to 4,294,967,295, a value that equals its limit passes, and sums are exact.
+
+| Limit | What it asks |
+|-|-|
+| `width`, `height` | These bound a sprite's x + width, and its y + height. |
+| `volume` | This bounds a sound's volume. |
+| `depth` | This bounds an animation's depth. That's 0 if it plays no other, and else one more than that of the deepest that it plays. |
+| `steps` | This bounds the steps taken in playing an animation once. Each counts 1, plus all that the animation it plays takes. |
+| `duration` | This bounds the milliseconds of all those steps' waits. Give `steps` too, since any number of steps can wait for 0 ms. |
+| `plain_files` | Each sprite's image and sound's file has to be one or more parts joined by `/`. No part is empty, ends in a dot or a space, or has `\`, `:` or a control character (as for escaping, below). |
+
+The whole block's form is judged first, and then the first field that breaks a limit is refused, in the order that NOTES.md gives. The message is the path, and then `isn't a plain file name` or words such as `goes over the steps limit of 7`. With limits, `verify` may take memory, though no more than the block's size.
+
+A table's author can give the same limits, as in `assets.bake(mod_limits)`. That refuses the same field for the same reason, but by name, as in `the volume of "step" goes over the volume limit of 79` or `step 1 of "walk" goes over the steps limit of 7`. Limits aren't stored in a block, and never change its bytes.
 
 ## Names in messages
 A message of `bake` writes a name like this:
@@ -53,8 +104,11 @@ A `Table` gives each text exactly as it's stored. To print one in this way, pass
   - The compiler catches a temporary, const or not. `verify` doesn't take one that owns its bytes, as in `verify(load())`, and a temporary `Block` doesn't give its `bytes()`. Keep either in a variable. Any span is taken, and so is a temporary view of your own that's a `std::ranges::borrowed_range`.
   - The rest is left to the game: an owner that goes out of scope, is assigned to or is resized while its `Table` is in use, and a span that was made from a temporary, as in `verify(std::span<const std::byte>(load()))`.
   - Moving a `Block` to another leaves its bytes where they are, so a `Table` of them is good while their new owner lives. The `Block` that was moved from gives no bytes.
-- Distrust what the records say. A file may be `../../secret`, and a rectangle may lie outside its image.
-- Play animations with a stack of its own, and only so many steps in a frame. They always end, but may be nested a million deep, or be very long. Each comes after those that it plays, so one loop over `animations()` can work out depths or lengths, if the game wants a limit.
+- Open files with care. `plain_files` judges only the text, so links on a disk and devices' names such as `NUL` are left to the game. So are which folder a file is looked for in, how long its name is, whether it exists and what it holds. Without that limit, a file may be `../../secret`.
+- Check each rectangle against its real image, which may be smaller than `width` and `height` allow. A rectangle may also be empty. Without those limits, its edges may overflow 32 bits.
+- Distrust assets' names, which no limit covers. Don't use one as a path, and escape one to print it.
+- Bound the size of the file that it reads, which also bounds the number of assets.
+- Bound how many animations it plays at once, and how often it repeats one, since the limits are about one playing. An animation may have no steps, or last 0 ms. Without `depth` and `steps`, one may be nested a million deep or be very long, so play it with a stack of your own and only so many steps in a frame, as the demo does.
 
 ## What's proved
 For any bytes at all:
@@ -64,37 +118,45 @@ For any bytes at all:
 - No animation in an approved block contains itself, directly or through others.
 - An approved block's index is in strictly rising order of names, and has every asset under its own name.
 
+For any bytes and any limits:
+- A block that `verify` refuses gets the same refusal under limits. One of good form is approved exactly when it keeps them, as src/limit_rules.stet states it. Verifying under limits always ends and never panics.
+- A refusal for a limit gives the first field that breaks one, with that limit and its number, and only one answer fits that definition. Here too, the path's spelling and the message are only tested.
+- Playing an animation of an approved block never nests deeper, takes more steps or lasts longer than the limits allow. proved.stet defines playing, as following each step in turn.
+
 For any assets:
 - `bake` accepts them exactly when their names differ, their names and files are UTF-8 with no zero byte, each step names an asset of its kind, no animation contains itself, and the block would be under 4 GiB. src/asset_rules.stet states that.
 - `bake` always ends and never panics, so none of its own checks can stop it.
 - A baked block is approved, and holds just what went in, as src/content_rules.stet states it. It has each asset once, with all of its fields and its steps in order. It has no other record, and no string that's unused or stored twice.
 - Any other order of the same assets gives identical bytes, or else the same refusal.
+- Under limits, baking gives any refusal that it would give without them. Otherwise it gives the same bytes if they're approved under those limits, and else the same field and reason as verifying, with the name of the asset that has that field. It always ends and never panics, and the assets' order changes nothing.
 - A refusal's message is valid UTF-8 with no control character, and the name in the refusal can be read back from it, as src/message_rules.stet states it. So two different names never give the same message.
 
 These are about exported functions. Their claims are in baked.stet, or for the message in src/assets.stet, and the laws that follow from those are in proved.stet. The proofs stop at the C interface, so they don't cover the headers in cpp/, and they leave out running out of memory.
 
 ## What's checked at run time
 - `bake` still verifies each block before it returns it, though that's proved to pass.
-- If the library runs out of memory, the C++ `bake` returns an error, and `escaped` gives nothing. The C++ `verify` needs none to approve a block, and if it has none to name a bad field, it refuses the block with the path `memory`. What the headers allocate themselves, such as a message's `std::string`, comes from `new`, and so may throw `std::bad_alloc`.
-- The C++ `bake` refuses a step whose `Kind` isn't one of the three.
+- If the library runs out of memory, the C++ `bake` returns an error, and `escaped` gives nothing. The C++ `verify` needs none to approve a block that's given alone. If it has none to judge the limits or to name a bad field, it refuses the block with the path `memory`. What the headers allocate themselves, such as a message's `std::string`, comes from `new`, and so may throw `std::bad_alloc`.
+- The C++ `bake` refuses a step whose `Kind` isn't one of the three, ahead of any limit.
 - The C++ `verify` checks that the block's address is aligned.
 
 ## What's only tested
 - The text of `verify`'s refusal. Its path is compared with a plain verifier's, on every flipped bit of a sample, on every offset in each of its words, and on generated damage. Each reason has an example.
 - That the fault which `bake` reports is one that the assets have, under the right name, and how it's worded. It's tried on examples, on generated assets and on every graph of four animations.
+- The words of a refusal for a limit, in verifying and in baking. They're compared with those of a player that takes every step, on generated assets with limits at and just under their real amounts, and for verifying on every flipped bit of a sample.
+- That verifying under limits asks for no more memory than the block's size. It's tried on tables of 0 to 70,000 empty animations, which need the most for each byte.
 - The exact spelling of each escape, and that nothing else in a name is escaped. It's tried on every character, and on drawn names in each message. That includes the message for an unknown `Kind`, which the header puts together.
 - The order of the records in a baked block, which FORMAT.md gives under "What baking chooses". It's compared with a plain model on generated assets, and two blocks are worked by hand.
 - The C++ headers, including the binary search in `find`. Every bit of every number is sent through them and back, and they read thousands of damaged but approved blocks under the address and undefined-behavior sanitizers.
 - Which arguments `verify` and `Block::bytes` compile with, for several kinds of owner and span.
 - That a `Block` gives just the bytes that it owns, through 10,000 random bakes, moves, swaps and drops.
 - That the C++ `bake` and `verify` return, and leak nothing, whichever of the library's allocations fails.
-- That the time grows in proportion to a block's size. cpp/scale.cpp makes four shapes of table 100 times as large, and fails if baking or verifying then takes over 15 times as long for each byte. It measured these, on one core:
+- That the time grows in proportion to a block's size. cpp/scale.cpp makes five shapes of table 100 times as large, and fails if baking, or verifying with limits or without, then takes over 15 times as long for each byte. It measured these, on one core:
 
-| Assets | Block | Bake | Verify |
-|-|-:|-:|-:|
-| 10,000 | 0.8 MB | 6 ms | 0.3 ms |
-| 1,000,000 | 86 MB | 1.1 s | 26 ms |
-| 1,000,000 animations, each inside the last | 72 MB | 0.9 s | 25 ms |
-| The largest block, of 358 million steps | 4.3 GB | 14 s | 1.4 s |
+| Assets | Block | Bake | Verify | Verify with limits |
+|-|-:|-:|-:|-:|
+| 10,000 | 0.8 MB | 6 ms | 0.3 ms | 1 ms |
+| 1,000,000 | 86 MB | 1.1 s | 26 ms | 80 ms |
+| 1,000,000 animations, each inside the last | 72 MB | 0.9 s | 25 ms | 62 ms |
+| The largest block, of 358 million steps | 4.3 GB | 14 s | 1.4 s | 2.6 s |
 
 The last row takes 8 GB of memory, so the tests leave it out. To run it, use `sh test/hosts.sh` and then `dist/test/scale --largest`.
