@@ -1,15 +1,15 @@
 # Notes
 
 ## Open questions
-None.
+- **What should happen to an asset that has an earlier one's name and kind, but differs from it,** such as a second sound `step` at another volume? The ticket "Skip an asset that's added again" would keep the first. But then the bytes would depend on the order, which SPEC.md and rule 5 forbid, and an asset that went in would be lost without a word (rule 6). So such a pair is still refused, and only an exact repeat is skipped. To let the first win, the owner would have to give up those rules.
 
 ## Rules that must always hold
 1. In an approved block, every offset that the game can reach is aligned, lies inside the block and leads to the right kind of record.
 2. No animation in an approved block contains itself, directly or through others, and none that does can be baked.
 3. No block, however hostile, and no limits make the verifier crash or hang, and its work is linear in the block's size. It needs no memory to approve a block that's given alone, and with limits no more than the block's size.
 4. A refusal names the first bad field, and a block that has no bad field is approved, memory permitting. The whole block's form is judged before any limit.
-5. The same assets bake to identical bytes, or get the same refusal, in any input order. Limits never change the bytes.
-6. Assets are baked unless two have one name, a name or a file isn't UTF-8 or has a zero byte, a step names no asset of its kind, an animation contains itself, the block would take 4 GiB or more, or else it would be refused under the limits that are given. A baked block is approved under those limits, and holds just the assets that went in, with each string stored once.
+5. The same assets bake to identical bytes, or get the same refusal, in any input order, and however often each is added. Limits never change the bytes.
+6. Assets are baked unless two that differ have one name, a name or a file isn't UTF-8 or has a zero byte, a step names no asset of its kind, an animation contains itself, the block would take 4 GiB or more, or else it would be refused under the limits that are given. A baked block is approved under those limits, and holds just the assets that went in, with each asset and each string stored once.
 7. A binary search of an approved block's index finds each asset by its name.
 8. A `Block` never gives bytes that it doesn't own.
 9. Whatever the names, a message of `bake` is valid UTF-8 with no control character, and two different names never read the same in it.
@@ -23,8 +23,9 @@ None.
 - Given only a block, `verify` judges its form alone. It has no fixed limit on an animation's depth or length, and no view on files or rectangles. Those are each game's choice, which it makes by giving limits.
 - Names are compared and sorted by their bytes, so "Hero" and "hero" are two names.
 - A name or a file may be empty, and so may an animation or a whole block.
-- Two assets with one name are refused even if they're otherwise the same.
-- The C++ `bake` refuses a step whose `Kind` isn't one of the three, and names that step.
+- An asset that's the same as an earlier one in every field and step is a repeat. It's skipped with no message, and doesn't count toward the 4 GiB. An animation keeps all of its steps, even those that are alike.
+- Two assets that differ and have one name are refused ahead of any other fault. The message gives the least name that assets of different kinds share, or if there's none, the least that differing assets of one kind share.
+- The C++ `bake` refuses a step whose `Kind` isn't one of the three, and names that step. In telling whether an animation is a repeat, only the steps before that one count.
 - If several assets are wrong, which one `bake` reports doesn't depend on their order.
 - The "first" bad field is the first that disagrees with those checked before it. The order is the header, the strings, the sprites, the sounds, each animation with its steps, and the index. So a wrong count may be reported at the next table's offset, and space that nothing uses is reported, at the header's field for it, once that's known.
 - A block at an address that isn't a multiple of 4 is refused, with the path `address`.
