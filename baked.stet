@@ -13,12 +13,13 @@ import ./src/limiting
 import ./src/limits { Breach, Limits }
 import ./src/verifying
 
-// Bakes the assets, which may come in any order, into a block.
+// Bakes the assets, which may come in any order, into a block. An exact repeat is skipped.
 export fn bake(assets: [Asset]) -> List<u8> fails BadAssets {
-  claim succeeds == asset_rules.can_be_baked(assets)
+  spec kept = asset_rules.without_repeats(assets)
+  claim succeeds == asset_rules.can_be_baked(kept)
   claim if succeeds { format_rules.is_well_formed(result) }
-  claim if succeeds { content_rules.holds_just(result, assets) }
-  claim if succeeds { result.size == asset_rules.block_size(assets) }
+  claim if succeeds { content_rules.holds_just(result, kept) }
+  claim if succeeds { result.size == asset_rules.block_size(kept) }
   claim never panics
   claim terminates
 

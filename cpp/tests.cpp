@@ -576,7 +576,7 @@ static void refuses_a_block_with_no_memory_left() {
 // One allocation is enough to find the fault, which leaves none for its message.
 static void refuses_assets_with_no_memory_left() {
   Assets assets;
-  for (int i = 0; i < 2; i++) assets.add_sound("twin", "", 1);
+  for (int i = 0; i < 2; i++) assets.add_sound("twin", "", i);
   allocations_left = 1;
   auto result = assets.bake();
   allocations_left = -1;

@@ -4,6 +4,42 @@
 import ./assets { Asset, Step }
 import ./layout { Kind }
 
+// Leaves out each asset that's the same as an earlier one in every way.
+pub spec fn without_repeats(assets: [Asset]) -> [Asset] {
+  asset = assets.last() else return []
+  earlier = assets[..assets.size - 1]
+  if earlier.has(asset) { without_repeats(earlier) } else { without_repeats(earlier) + [asset] }
+}
+
+// Whether two assets that differ have this name.
+pub spec fn is_clash(assets: [Asset], name: [u8]) -> Bool {
+  any a in assets {
+    any b in assets { a.name == name and b.name == name and a != b }
+  }
+}
+
+pub spec fn is_clash_of_kinds(assets: [Asset], name: [u8]) -> Bool {
+  any a in assets {
+    any b in assets {
+      a.name == name and b.name == name and kind_of(a) != kind_of(b)
+    }
+  }
+}
+
+// Whether this is the least name that two kinds share, or if there's none, the least that clashes.
+pub spec fn is_first_clash(assets: [Asset], name: [u8]) -> Bool {
+  if is_clash_of_kinds(assets, name) {
+    return every asset in assets {
+      not (asset.name < name and is_clash_of_kinds(assets, asset.name))
+    }
+  }
+
+  is_clash(assets, name)
+    and (every asset in assets { not is_clash_of_kinds(assets, asset.name) })
+    and every asset in assets { not (asset.name < name and is_clash(assets, asset.name)) }
+}
+
+// This and the rules below are for assets whose repeats have been left out.
 pub spec fn can_be_baked(assets: [Asset]) -> Bool {
   assets.all_distinct(asset => asset.name)
     and has_good_texts(assets)

@@ -17,41 +17,45 @@ import ./strings { Strings }
 import ./verifying
 
 pub fn bake(assets: [Asset]) -> List<u8> fails BadAssets {
-  claim succeeds == rules.can_be_baked(assets)
-  claim if succeeds { content_rules.holds_just(result, assets) }
-  claim if succeeds { result.size == rules.block_size(assets) }
+  spec kept = rules.without_repeats(assets)
+  claim succeeds == rules.can_be_baked(kept)
+  claim if succeeds { content_rules.holds_just(result, kept) }
+  claim if succeeds { result.size == rules.block_size(kept) }
 
   sorted = in_name_order(assets)
-  proof rules_ignore_order(sorted, assets)
+  proof rules_ignore_order(sorted, kept)
   block = lay_out(sorted)
-  proof contents_ignore_order(block, sorted, assets)
+  proof contents_ignore_order(block, sorted, kept)
   block
 }
 
-// No two names tie, so the result holds no trace of the caller's order.
+// Gives each asset once, however often it's repeated. Two that differ can't share a name, since
+// keeping either would make the result depend on the caller's order.
 fn in_name_order(assets: [Asset]) -> List<Asset> fails BadAssets {
-  claim succeeds == assets.all_distinct(asset => asset.name)
-  claim if succeeds { is_permutation(result, assets) }
+  claim succeeds == rules.without_repeats(assets).all_distinct(asset => asset.name)
+  claim if succeeds { is_permutation(result, rules.without_repeats(assets)) }
   claim if succeeds { result.strictly_sorted((a, b) => a.name < b.name) }
   claim if fails problem {
-    problem is :duplicate_name(text) and any asset in assets {
-      is_least_duplicate(assets, asset.name) and text == asset.name
-    }
+    problem is :duplicate_name(name) and rules.is_first_clash(assets, name)
   }
 
-  sorted = assets.sorted_by(asset => asset.name)
-  proof permutation_distinct(sorted, assets, asset => asset.name)
+  var sorted = assets.sorted_by(asset => asset.name)
+  var has_repeat = false, first_clash: [u8]? = none
   for i in 1..sorted.size {
-    invariant every k in 1..i { sorted[k - 1].name != sorted[k].name }
-
     name = sorted[i].name
-    if name == sorted[i - 1].name {
-      proof first_duplicate_is_least(sorted, i)
-      proof duplicates_ignore_order(sorted, assets)
-      fail :duplicate_name(name)
+    if name != sorted[i - 1].name { continue }
+
+    // This comes ahead of any clash within one kind.
+    if sorted[i].kind() != sorted[i - 1].kind() { fail :duplicate_name(name) }
+    if sorted[i].content == sorted[i - 1].content {
+      has_repeat = true
+    } else if first_clash is none {
+      first_clash = name
     }
   }
 
+  if first_clash is some(name) { fail :duplicate_name(name) }
+  if has_repeat { sorted.dedup_by(asset => asset.name) }
   sorted
 }
 

@@ -80,9 +80,10 @@ test "a string is stored once, even if it's both a name and a file" {
   expect block.find_all_bytes("moon").size == 1 and block.find_all_bytes("sun").size == 1
 }
 
-test "a name can only be used once" {
+test "a name can only mean one asset" {
   expect bake([sprite("a"), sound("b"), sound("a")]) fails :duplicate_name("a")
-  expect bake([sprite("a"), sprite("a")]) fails :duplicate_name("a")
+  expect bake([sprite("a"), sprite("a", "b.png")]) fails :duplicate_name("a")
+  expect bake([sprite("a"), sprite("a")]) == bake([sprite("a")])
   expect bake([sprite("a"), sprite("A"), sprite("")]) succeeds
 }
 

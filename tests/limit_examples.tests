@@ -12,7 +12,7 @@ fn rectangle(name: [u8], x: u32, y: u32, width: u32, height: u32) -> Asset {
 }
 
 // Passes a small game's assets to `use`. They borrow their steps, and so can't be returned.
-fn with_the_walk<E>(use: fn([Asset]) fails E) {
+pub fn with_the_walk<E>(use: fn([Asset]) fails E) {
   stride = [
     Step { kind: :sprite, target: "left", hold_ms: 120 },
     Step { kind: :sound, target: "step", hold_ms: 0 },
@@ -44,12 +44,12 @@ pub fn verdict(block: [u8], limits: Limits) -> Text {
   "approved"
 }
 
-fn refusal(assets: [Asset], limits: Limits) -> Text {
+pub fn refusal(assets: [Asset], limits: Limits) -> Text {
   _ = bake_under(assets, limits) catch problem { return "{problem}" }
   "baked"
 }
 
-const just_enough = Limits {
+pub const just_enough = Limits {
   width: 32,
   height: 24,
   volume: 80,
