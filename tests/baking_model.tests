@@ -118,6 +118,36 @@ test "the order changes neither a block nor a refusal" (drafts: List<Draft>, see
   }
 }
 
+test "adding assets again changes neither a block nor a refusal" (drafts: List<Draft>, seed: Int) {
+  var rng = random.new(seed)
+  for original in [copy drafts, mended(drafts)] {
+    expect outcome(original + original) == outcome(original)
+
+    var repeated = original.flat_map(draft => List.filled(1 + rng.below(3), draft))
+    rng.shuffle(edit repeated)
+    expect outcome(repeated) == outcome(original)
+  }
+}
+
+// The name that has to be refused, found by comparing every pair.
+fn clashing_name(assets: [Asset]) -> [u8]? {
+  mixed = assets.filter(a => assets.any(b => a.name == b.name and a.kind() != b.kind()))
+  differing = assets.filter(a => assets.any(b => a.name == b.name and a != b))
+  mixed.map(asset => asset.name).min() else differing.map(asset => asset.name).min()
+}
+
+test "any six of a few assets that share names are baked or refused as the notes say" {
+  choices = [sprite("a"), sprite("a", "x"), sound("a"), sprite("b"), sprite("b", "x"), sound("b")]
+  for number in 0..6.pow(6) {
+    assets = List.filled_by(6, i => choices[number / 6.pow(i) % 6])
+    if clashing_name(assets) is some(name) {
+      expect bake(assets) fails :duplicate_name(blamed) and blamed == name
+    } else {
+      expect bake(assets) == bake(choices.filter(asset => assets.has(asset)))
+    }
+  }
+}
+
 fn step_at(assets: [Asset], place: StepOf) -> Step {
   asset = assets.first_where(each => each.name == place.animation) else panic("no such animation")
   :animation(steps) = asset.content else panic("that isn't an animation")
@@ -136,7 +166,7 @@ fn leads_back(assets: [Asset], step: Step, name: [u8], levels: Int) -> Bool {
 fn expect_a_true_refusal(assets: [Asset]) {
   _ = bake(assets) catch problem {
     match problem {
-      :duplicate_name(name) => { expect assets.count(asset => asset.name == name) > 1 }
+      :duplicate_name(name) => { expect clashing_name(assets) == name }
       :unknown_target(place) => {
         expect assets.all(asset => asset.name != step_at(assets, place).target)
       }
