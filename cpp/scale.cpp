@@ -166,12 +166,34 @@ static void check_limits_on_a_long_chain() {
             "animations[999999].steps[0].target", "a chain that's one too deep");
 }
 
+static void check_a_million_repeats() {
+  Assets assets;
+  for (int n = 0; n < 1'000'000; n++) assets.add_animation("idle", {});
+  Block block = std::get<Block>(assets.bake());
+  check(block.bytes().size() == 108, "a million repeats take no room");
+}
+
+static baked_Bytes bytes(const std::string& text) {
+  return {reinterpret_cast<const uint8_t*>(text.data()), text.size()};
+}
+
+// This calls the C interface, so that the repeats can share one list of steps. Stored each time,
+// those would take 4.32 GB.
+static void check_repeats_past_the_largest_block() {
+  const std::string sound = "s", animation = "a";
+  std::vector<baked_Step> steps(36'000, {baked_Kind_sound, bytes(sound), 0});
+  std::vector<baked_Asset> assets(
+      10'000,
+      {bytes(animation), {.kind = baked_Content_animation, .animation = {steps.data(), steps.size()}}});
+  assets.push_back({bytes(sound), {.kind = baked_Content_sound, .sound = {bytes(sound), 1}}});
+  auto result = baked_bake({assets.data(), assets.size()});
+  check(result.kind == baked_U8ListOrBadAssets_ok && result.ok.size == 140 + 12 * steps.size(),
+        "repeats don't count toward the 4 GiB");
+  baked_drop_U8List(&result.ok);
+}
+
 // This calls the C interface, so that a thousand animations can share one list of steps.
 static void time_largest_block() {
-  auto bytes = [](const std::string& text) {
-    return baked_Bytes{reinterpret_cast<const uint8_t*>(text.data()), text.size()};
-  };
-
   // Besides its steps, each animation takes 40 bytes. The header and the sound take 112 and its file.
   const size_t largest = 0xffff'fffc, count = 1000, each = (largest - 41'000) / 12 / count;
   const std::string sound = "s";
@@ -180,11 +202,11 @@ static void time_largest_block() {
   std::vector<std::string> names;
   for (size_t n = 0; n < count; n++) names.push_back(name("move", n));
 
-  auto bake = [&] {
+  auto bake = [&](int times_added = 1) {
     std::vector<baked_Asset> assets{
         {bytes(sound), {.kind = baked_Content_sound, .sound = {bytes(file), 1}}}};
     for (const auto& text : names) {
-      assets.push_back(
+      assets.insert(assets.end(), times_added,
           {bytes(text), {.kind = baked_Content_animation, .animation = {steps.data(), each}}});
     }
     const baked_Limits limits = detail::for_library(generous);
@@ -197,6 +219,10 @@ static void time_largest_block() {
   auto block = std::as_bytes(std::span(result.ok.data, largest));
   report("the largest block",
          {largest, bake_ms, time_verifying(block, count + 1), time_with_limits(block)});
+  baked_drop_U8List(&result.ok);
+
+  result = bake(2);
+  check(result.kind == baked_U8ListOrBadAssets_ok && result.ok.size == largest, "and with repeats");
   baked_drop_U8List(&result.ok);
 
   file += 'f';
@@ -212,6 +238,8 @@ int main(int argc, char** argv) {
   check_growth("an animation of 5M steps", 5'000'000, time_long_animation);
   check_growth("a shared file name of 2 MB", 200'000, time_shared_file);
   check_limits_on_a_long_chain();
+  check_a_million_repeats();
+  check_repeats_past_the_largest_block();
   auto cycle = nested(1'000'000, true).bake();
   check(std::get<BadAssets>(cycle).message.ends_with("contain itself"), "a long cycle");
   if (argc == 2 && argv[1] == std::string_view("--largest")) time_largest_block();

@@ -213,8 +213,8 @@ static void refuses_an_empty_or_misaligned_block() {
   CHECK(std::get<BadField>(verify(std::span(shifted).subspan(2), {.depth = 1})).path == "address");
 }
 
-static Assets the_walk() {
-  Assets assets;
+// Adds the walk to any assets that are given.
+static Assets the_walk(Assets assets = {}) {
   assets.add_sprite("left", "hero.png", 0, 0, 16, 24);
   assets.add_sprite("right", "hero.png", 16, 0, 16, 24);
   assets.add_sound("step", "step.ogg", 80);
@@ -273,6 +273,40 @@ static void bakes_under_limits() {
 
   assets.add_animation("z", {{Kind(7), "left", 0}});
   CHECK(refusal(assets, {.width = 0}) == R"(step 0 of "z" isn't for a sprite, a sound or an animation)");
+}
+
+static void skips_a_repeat() {
+  const Bytes once = baked_bytes(the_walk());
+  Assets assets = the_walk();
+  assets.add_sound("step", "step.ogg", 80);
+  CHECK(once.size() == 392 && baked_bytes(assets) == once);
+  CHECK(baked_bytes(the_walk(the_walk(the_walk()))) == once);
+
+  assets = the_walk(the_walk());
+  CHECK(baked_bytes(assets, just_enough) == once);
+  CHECK(refusal(assets, {.volume = 79}) == R"(the volume of "step" goes over the volume limit of 79)");
+  assets.add_sound("left!", "step.ogg", 80);
+  assets.add_sound("left!", "step.ogg", 79);
+  CHECK(refusal(assets) == R"(two assets are named "left!")");
+  for (auto name : {"right", "walk"}) assets.add_sound(name, "step.ogg", 80);
+  CHECK(refusal(assets) == R"(two assets are named "right")");
+}
+
+static std::string refusal_of_two(const std::vector<NamedStep>& a, const std::vector<NamedStep>& b) {
+  Assets assets;
+  assets.add_animation("z", a);
+  assets.add_animation("z", b);
+  return refusal(assets);
+}
+
+// The library isn't shown such a step, so it may take the animation for a repeat.
+static void skipping_a_repeat_hides_no_step_of_an_unknown_kind() {
+  const std::vector<NamedStep> odd{{Kind(7), "", 0}}, other{{Kind::sprite, "p", 0}};
+  const auto message = R"(step 0 of "z" isn't for a sprite, a sound or an animation)";
+  CHECK(refusal_of_two(odd, odd) == message);
+  CHECK(refusal_of_two({}, odd) == message && refusal_of_two(odd, {}) == message);
+  CHECK(refusal_of_two(other, odd) == R"(two assets are named "z")");
+  CHECK(refusal_of_two(odd, other) == R"(two assets are named "z")");
 }
 
 // In these, a T& is a variable, and a plain T is a temporary or what std::move gives.
@@ -505,6 +539,7 @@ static void baking_survives_running_out_of_memory() {
   for (int i = 0; i < 5000; i++) good.add_sound(std::to_string(i), "x.ogg", 1);
   bake_with_scarce_memory(good);
   bake_with_scarce_memory(good, just_enough);
+  bake_with_scarce_memory(the_walk(the_walk()));
   bake_with_scarce_memory(good, {.steps = 0, .plain_files = true});
 
   // Between them, these have every fault but that of being too large.
@@ -595,6 +630,8 @@ int main() {
   refuses_an_empty_or_misaligned_block();
   verifies_under_each_limit();
   bakes_under_limits();
+  skips_a_repeat();
+  skipping_a_repeat_hides_no_step_of_an_unknown_kind();
   borrows_bytes_that_are_kept_in_a_variable();
   each_block_gives_just_the_bytes_that_it_owns();
   a_block_that_was_moved_from_gives_no_bytes();
