@@ -20,6 +20,10 @@ export fn bake(assets: [Asset]) -> List<u8> fails BadAssets {
   claim if succeeds { format_rules.is_well_formed(result) }
   claim if succeeds { content_rules.holds_just(result, kept) }
   claim if succeeds { result.size == asset_rules.block_size(kept) }
+  claim if asset_rules.has_clash(assets) {
+    fails :duplicate_name(name) and asset_rules.is_first_clash(assets, name)
+  }
+
   claim never panics
   claim terminates
 

@@ -17,7 +17,25 @@ pub proof fn order_is_ignored(a: [Asset], b: [Asset]) {
   claim if bake(a) returns block { bake(b) returns other and other == block }
   claim if bake(a) fails problem { bake(b) fails other and other == problem }
 
-  baking.order_is_ignored(a, b)
+  baking.order_and_repeats_are_ignored(a, b)
+}
+
+// Adding any of the assets again changes neither the bytes nor the refusal, wherever they're added
+// and however often. So `b` may be `a + a`.
+pub proof fn repeats_are_ignored(a: [Asset], b: [Asset], limits: Limits) {
+  require every asset in a { b.has(asset) }
+  require every asset in b { a.has(asset) }
+  claim if bake(a) returns block { bake(b) returns other and other == block }
+  claim if bake(a) fails problem { bake(b) fails other and other == problem }
+  claim if bake_under(a, limits) returns block {
+    bake_under(b, limits) returns other and other == block
+  }
+
+  claim if bake_under(a, limits) fails problem {
+    bake_under(b, limits) fails other and other == problem
+  }
+
+  baking.order_and_repeats_are_ignored(a, b)
 }
 
 // So all the laws below hold of a baked block too.

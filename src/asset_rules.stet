@@ -4,8 +4,15 @@
 import ./assets { Asset, Step }
 import ./layout { Kind }
 
+pub spec fn have_same_members(a: [Asset], b: [Asset]) -> Bool {
+  (every asset in a { b.has(asset) }) and every asset in b { a.has(asset) }
+}
+
 // Leaves out each asset that's the same as an earlier one in every way.
 pub spec fn without_repeats(assets: [Asset]) -> [Asset] {
+  claim result.all_distinct(asset => asset) and have_same_members(result, assets)
+  claim if assets.all_distinct(asset => asset) { result == assets }
+
   asset = assets.last() else return []
   earlier = assets[..assets.size - 1]
   if earlier.has(asset) { without_repeats(earlier) } else { without_repeats(earlier) + [asset] }
@@ -16,6 +23,10 @@ pub spec fn is_clash(assets: [Asset], name: [u8]) -> Bool {
   any a in assets {
     any b in assets { a.name == name and b.name == name and a != b }
   }
+}
+
+pub spec fn has_clash(assets: [Asset]) -> Bool {
+  any asset in assets { is_clash(assets, asset.name) }
 }
 
 pub spec fn is_clash_of_kinds(assets: [Asset], name: [u8]) -> Bool {

@@ -21,8 +21,13 @@ pub fn bake(assets: [Asset]) -> List<u8> fails BadAssets {
   claim succeeds == rules.can_be_baked(kept)
   claim if succeeds { content_rules.holds_just(result, kept) }
   claim if succeeds { result.size == rules.block_size(kept) }
+  claim if rules.has_clash(assets) {
+    fails :duplicate_name(name) and rules.is_first_clash(assets, name)
+  }
 
+  proof kept_names_differ(assets)
   sorted = in_name_order(assets)
+  proof same_assets_permute(sorted, kept)
   proof rules_ignore_order(sorted, kept)
   block = lay_out(sorted)
   proof contents_ignore_order(block, sorted, kept)
@@ -32,21 +37,31 @@ pub fn bake(assets: [Asset]) -> List<u8> fails BadAssets {
 // Gives each asset once, however often it's repeated. Two that differ can't share a name, since
 // keeping either would make the result depend on the caller's order.
 fn in_name_order(assets: [Asset]) -> List<Asset> fails BadAssets {
-  claim succeeds == rules.without_repeats(assets).all_distinct(asset => asset.name)
-  claim if succeeds { is_permutation(result, rules.without_repeats(assets)) }
+  claim fails == rules.has_clash(assets)
+  claim if succeeds { rules.have_same_members(result, assets) }
   claim if succeeds { result.strictly_sorted((a, b) => a.name < b.name) }
   claim if fails problem {
     problem is :duplicate_name(name) and rules.is_first_clash(assets, name)
   }
 
   var sorted = assets.sorted_by(asset => asset.name)
+  prove is_in_name_order(sorted)
+  proof clashes_go_by_members(sorted, assets)
   var has_repeat = false, first_clash: [u8]? = none
   for i in 1..sorted.size {
+    invariant every k in 1..i { not kinds_clash_at(sorted, k) }
+    invariant is_first_clash_before(sorted, i, first_clash)
+    invariant has_repeat or every k in 1..i { sorted[k - 1] != sorted[k] }
+
     name = sorted[i].name
     if name != sorted[i - 1].name { continue }
 
     // This comes ahead of any clash within one kind.
-    if sorted[i].kind() != sorted[i - 1].kind() { fail :duplicate_name(name) }
+    if sorted[i].kind() != sorted[i - 1].kind() {
+      proof first_clash_of_kinds_is_least(sorted, i)
+      fail :duplicate_name(name)
+    }
+
     if sorted[i].content == sorted[i - 1].content {
       has_repeat = true
     } else if first_clash is none {
@@ -54,26 +69,27 @@ fn in_name_order(assets: [Asset]) -> List<Asset> fails BadAssets {
     }
   }
 
+  proof first_clash_is_least(sorted, first_clash)
   if first_clash is some(name) { fail :duplicate_name(name) }
+  proof only_repeats_are_dropped(sorted)
   if has_repeat { sorted.dedup_by(asset => asset.name) }
   sorted
 }
 
-// The same assets give identical bytes in any order, or else the same refusal.
-pub proof fn order_is_ignored(a: [Asset], b: [Asset]) {
-  require is_permutation(a, b)
+// The same assets give identical bytes, or else the same refusal, in any order and with any
+// repeats.
+pub proof fn order_and_repeats_are_ignored(a: [Asset], b: [Asset]) {
+  require rules.have_same_members(a, b)
   claim if bake(a) returns block { bake(b) returns other and other == block }
   claim if bake(a) fails problem { bake(b) fails other and other == problem }
 
-  permutation_distinct(a, b, asset => asset.name)
+  clashes_go_by_members(a, b)
   if in_name_order(a) returns first {
     if in_name_order(b) returns second {
+      prove is_permutation(first, second)
       permutation_sorted(first, second, (x, y) => x.name < y.name)
     }
   }
-
-  // If names repeat, either order is refused for the least of those.
-  duplicates_ignore_order(a, b)
 }
 
 fn lay_out(assets: [Asset]) -> List<u8> fails BadAssets {
