@@ -25,7 +25,6 @@ pub fn bake(assets: [Asset]) -> List<u8> fails BadAssets {
     fails :duplicate_name(name) and rules.is_first_clash(assets, name)
   }
 
-  proof kept_names_differ(assets)
   sorted = in_name_order(assets)
   proof same_assets_permute(sorted, kept)
   proof rules_ignore_order(sorted, kept)
@@ -49,7 +48,10 @@ fn in_name_order(assets: [Asset]) -> List<Asset> fails BadAssets {
   proof clashes_go_by_members(sorted, assets)
   var has_repeat = false, first_clash: [u8]? = none
   for i in 1..sorted.size {
+    // A clash of kinds would have ended the loop.
     invariant every k in 1..i { not kinds_clash_at(sorted, k) }
+
+    // The first clash of any other sort is remembered, and so is whether there's a repeat.
     invariant is_first_clash_before(sorted, i, first_clash)
     invariant has_repeat or every k in 1..i { sorted[k - 1] != sorted[k] }
 

@@ -75,6 +75,7 @@ proof fn clashes_are_adjacent(sorted: [Asset]) {
       if sorted[i].name == sorted[j].name { has_neighbors_for(sorted, i, j) }
     }
   } by {
+    // Those in between have the same name, so a difference shows up between two of them.
     neighbors_differ_between(sorted, i, j)
   }
 }
@@ -108,11 +109,6 @@ proof fn clashes_go_by_members(a: [Asset], b: [Asset]) {
     rules.is_clash(a, asset.name) == rules.is_clash(b, asset.name)
       and rules.is_clash_of_kinds(a, asset.name) == rules.is_clash_of_kinds(b, asset.name)
   }
-}
-
-proof fn kept_names_differ(assets: [Asset]) {
-  claim rules.without_repeats(assets).all_distinct(asset => asset.name)
-    == not rules.has_clash(assets)
 }
 
 proof fn same_assets_permute(a: [Asset], b: [Asset]) {
