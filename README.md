@@ -40,6 +40,11 @@ This builds the library and cpp/demo.cpp, which bakes a file, loads it and plays
 
 The two headers in cpp/ wrap `baked_bake_under`, `baked_verify`, `baked_verify_under` and `baked_escaped`, from the generated baked.h. These calls may run on any thread, and keep no state.
 
+## Adding an asset again
+You can build one table from several lists that share assets. A repeat is an asset with the same name, kind, fields and steps as an earlier one. Baking skips it with no message, with limits or without. It takes no room in the block, and doesn't count toward the 4 GiB.
+
+Two assets that share a name but differ are refused, as in `two assets are named "step"`. That goes for two of one kind too, such as a sound at two volumes, since keeping the first would make the block depend on the order in which they were added. The message gives the name that sorts first among those that two kinds share, or if there's none, among those that differ within a kind.
+
 ## Limits on a player's table
 A block of good form can still hurt a game, with a file such as `../../secret` or an animation that takes centuries. So give limits when you load a player's table.
 
@@ -124,10 +129,11 @@ For any bytes and any limits:
 - Playing an animation of an approved block never nests deeper, takes more steps or lasts longer than the limits allow. proved.stet defines playing, as following each step in turn.
 
 For any assets:
-- `bake` accepts them exactly when their names differ, their names and files are UTF-8 with no zero byte, each step names an asset of its kind, no animation contains itself, and the block would be under 4 GiB. src/asset_rules.stet states that.
+- `bake` accepts them exactly when, with repeats left out, their names differ, their names and files are UTF-8 with no zero byte, each step names an asset of its kind, no animation contains itself, and the block would be under 4 GiB. src/asset_rules.stet states that.
 - `bake` always ends and never panics, so none of its own checks can stop it.
 - A baked block is approved, and holds just what went in, as src/content_rules.stet states it. It has each asset once, with all of its fields and its steps in order. It has no other record, and no string that's unused or stored twice.
-- Any other order of the same assets gives identical bytes, or else the same refusal.
+- Any other order of the same assets gives identical bytes, or else the same refusal. So does repeating any of them, any number of times, with limits or without.
+- If two assets differ and have one name, that's the refusal, whatever else is wrong. It gives the name that "Adding an asset again" describes.
 - Under limits, baking gives any refusal that it would give without them. Otherwise it gives the same bytes if they're approved under those limits, and else the same field and reason as verifying, with the name of the asset that has that field. It always ends and never panics, and the assets' order changes nothing.
 - A refusal's message is valid UTF-8 with no control character, and the name in the refusal can be read back from it, as src/message_rules.stet states it. So two different names never give the same message.
 
@@ -141,7 +147,7 @@ These are about exported functions. Their claims are in baked.stet, or for the m
 
 ## What's only tested
 - The text of `verify`'s refusal. Its path is compared with a plain verifier's, on every flipped bit of a sample, on every offset in each of its words, and on generated damage. Each reason has an example.
-- That the fault which `bake` reports is one that the assets have, under the right name, and how it's worded. It's tried on examples, on generated assets and on every graph of four animations.
+- How `bake` words a fault. Also, unless two assets that differ have one name, that the fault it reports is one that the assets have, under the right name. These are tried on examples, on generated assets and on every graph of four animations.
 - The words of a refusal for a limit, in verifying and in baking. They're compared with those of a player that takes every step, on generated assets with limits at and just under their real amounts, and for verifying on every flipped bit of a sample.
 - That verifying under limits asks for no more memory than the block's size. It's tried on tables of 0 to 70,000 empty animations, which need the most for each byte.
 - The exact spelling of each escape, and that nothing else in a name is escaped. It's tried on every character, and on drawn names in each message. That includes the message for an unknown `Kind`, which the header puts together.

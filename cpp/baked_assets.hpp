@@ -50,6 +50,7 @@ class [[gnu::visibility("default")]] Block {
 };
 
 // Assets that are waiting to be baked. They may be added in any order, and their texts are copied.
+// One that's added again just as it was is baked once.
 class [[gnu::visibility("default")]] Assets {
  public:
   Assets() = default;
