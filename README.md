@@ -116,28 +116,36 @@ A `Table` gives each text exactly as it's stored. To print one in this way, pass
 - Bound how many animations it plays at once, and how often it repeats one, since the limits are about one playing. An animation may have no steps, or last 0 ms. Without `depth` and `steps`, one may be nested a million deep or be very long, so play it with a stack of your own and only so many steps in a frame, as the demo does.
 
 ## What's proved
-For any bytes at all:
-- `verify` approves exactly the blocks that follow FORMAT.md, as src/format_rules.stet states it. It always ends, never panics and never allocates. Putting its refusal into words does allocate.
-- A refusal names the first bad field, as src/field_rules.stet defines it, and only one field fits that definition. That's about the `BadField` that `verify` gives. Spelling it out as a path, and the reason in its message, are only tested.
-- In an approved block, every offset that can be followed from the header is a multiple of 4, and leads to a whole record of the right kind inside the block. No two records overlap. (An empty list's offset leads to nothing, and may be the block's end.)
-- No animation in an approved block contains itself, directly or through others.
-- An approved block's index is in strictly rising order of names, and has every asset under its own name.
+The proofs are about the Stet library, as long as memory doesn't run out. The C++ headers that you call it through are only tested, and that includes `find` and all other reading of a `Table`. So are speed and, apart from the last rule below, the words of every path and message.
 
-For any bytes and any limits:
-- A block that `verify` refuses gets the same refusal under limits. One of good form is approved exactly when it keeps them, as src/limit_rules.stet states it. Verifying under limits always ends and never panics.
-- A refusal for a limit gives the first field that breaks one, with that limit and its number, and only one answer fits that definition. Here too, the path's spelling and the message are only tested.
-- Playing an animation of an approved block never nests deeper, takes more steps or lasts longer than the limits allow. proved.stet defines playing, as following each step in turn.
+Verifying any bytes at all:
+- It always ends and never crashes, with limits or without. Without them, it needs no memory to reach its verdict.
+- A block is approved exactly when it follows FORMAT.md and keeps any limits that are given.
+- A refusal is for the first bad field, in the order that NOTES.md gives. Form is judged first, so limits never change the refusal of a malformed block. A refusal for a limit has the right limit and number.
 
-For any assets:
-- `bake` accepts them exactly when, with repeats left out, their names differ, their names and files are UTF-8 with no zero byte, each step names an asset of its kind, no animation contains itself, and the block would be under 4 GiB. src/asset_rules.stet states that.
-- `bake` always ends and never panics, so none of its own checks can stop it.
-- A baked block is approved, and holds just what went in, as src/content_rules.stet states it. It has each asset once, with all of its fields and its steps in order. It has no other record, and no string that's unused or stored twice.
-- Any other order of the same assets gives identical bytes, or else the same refusal. So does repeating any of them, any number of times, with limits or without.
-- If two assets differ and have one name, that's the refusal, whatever else is wrong. It gives the name that "Adding an asset again" describes.
-- Under limits, baking gives any refusal that it would give without them. Otherwise it gives the same bytes if they're approved under those limits, and else the same field and reason as verifying, with the name of the asset that has that field. It always ends and never panics, and the assets' order changes nothing.
-- A refusal's message is valid UTF-8 with no control character, and the name in the refusal can be read back from it, as src/message_rules.stet states it. So two different names never give the same message.
+In an approved block:
+- Every offset that can be followed from the header is a multiple of 4, and leads to a whole record of the right kind inside the block. No two records overlap. (An empty list's offset leads to nothing, and may be the block's end.)
+- No animation contains itself, directly or through others.
+- The index is sorted by name, and has every asset once, under its own name.
+- Playing an animation once never nests deeper, takes more steps or lasts longer than the limits that the block was approved under.
 
-These are about exported functions. Their claims are in baked.stet, or for the message in src/assets.stet, and the laws that follow from those are in proved.stet. The proofs stop at the C interface, so they don't cover the headers in cpp/, and they leave out running out of memory.
+Baking any assets:
+- It always ends and never crashes, with limits or without.
+- Without limits, assets are baked exactly when all of these hold:
+  - No two that differ have one name.
+  - Their names and files are UTF-8 with no zero byte.
+  - Each step names an asset of the step's kind.
+  - No animation contains itself.
+  - The block would be under 4 GiB, not counting repeats.
+- A baked block is approved, and holds just what went in. It has each asset once, with all of its fields and its steps in order. No string is unused or stored twice.
+- Reordering the assets, or repeating any of them, changes neither the bytes nor the refusal, with limits or without.
+- Two assets that differ and have one name are refused ahead of any other fault, for the name that "Adding an asset again" describes. For the other faults in the list above, it's proved that baking refuses, but only tested that it reports the right fault and asset.
+- Limits never change the bytes, or a refusal that baking would give without them. Assets whose block would break one are refused for the same field and reason as in verifying, with the name of the asset that has that field.
+- A refusal's message is valid UTF-8 with no control character, and two different names never give the same message. They may still look alike, since invisible characters such as U+200B aren't escaped.
+
+These rules don't cover a step whose `Kind` isn't one of the three. The C++ header refuses that itself, and hides it and its animation's later steps from the library. So two animations of one name that differ only from that step on are refused for the step, and not for the name.
+
+The claims are in baked.stet and proved.stet, and the one about messages is in src/assets.stet. The src/*_rules.stet files define their terms.
 
 ## What's checked at run time
 - `bake` still verifies each block before it returns it, though that's proved to pass.
