@@ -1,7 +1,7 @@
 # Notes
 
 ## Open questions
-- **What should happen to an asset that has an earlier one's name and kind, but differs from it,** such as a second sound `step` at another volume? The ticket "Skip an asset that's added again" would keep the first. But then the bytes would depend on the order, which SPEC.md and rule 5 forbid, and an asset that went in would be lost without a word (rule 6). So such a pair is still refused, and only an exact repeat is skipped. To let the first win, the owner would have to give up those rules.
+None.
 
 ## Rules that must always hold
 1. In an approved block, every offset that the game can reach is aligned, lies inside the block and leads to the right kind of record.
