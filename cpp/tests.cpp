@@ -309,6 +309,38 @@ static void skipping_a_repeat_hides_no_step_of_an_unknown_kind() {
   CHECK(refusal_of_two(odd, other) == R"(two assets are named "z")");
 }
 
+// Bakes three frames, and the animation `run` with these steps.
+static Bytes the_run(const std::vector<NamedStep>& steps) {
+  Assets assets;
+  for (auto name : {"frame0", "frame1", "frame2"}) assets.add_sprite(name, "s.png", 0, 0, 1, 1);
+  assets.add_animation("run", steps);
+  return baked_bytes(assets);
+}
+
+static void bakes_steps_that_were_made_in_a_loop() {
+  const Bytes block = the_run(
+      {{Kind::sprite, "frame0", 100}, {Kind::sprite, "frame1", 100}, {Kind::sprite, "frame2", 100}});
+  Table table = std::get<Table>(verify(block));
+  std::string shown;
+  for (const Step& step : table.steps(*table.find<Animation>("run"))) {
+    shown += table.text(table.target<Sprite>(step)->name);
+  }
+  CHECK(block.size() == 312 && shown == "frame0frame1frame2");
+
+  std::vector<NamedStep> of_temporaries, of_a_variable, of_views;
+  std::string variable;
+  for (int i = 0; i < 3; i++) {
+    of_temporaries.push_back({Kind::sprite, "frame" + std::to_string(i), 100});
+    variable = "frame" + std::to_string(i);
+    of_a_variable.push_back({Kind::sprite, variable, 100});
+    of_views.push_back({Kind::sprite, std::string_view(variable), 100});
+  }
+
+  CHECK(the_run(of_a_variable) == block);
+  CHECK(the_run(of_views) == block);
+  CHECK(the_run(of_temporaries) == block);
+}
+
 // In these, a T& is a variable, and a plain T is a temporary or what std::move gives.
 template <class T> constexpr bool is_taken = requires { verify(std::declval<T>()); };
 template <class T> constexpr bool is_taken_in_braces = requires { verify({std::declval<T>()}); };
@@ -632,6 +664,7 @@ int main() {
   bakes_under_limits();
   skips_a_repeat();
   skipping_a_repeat_hides_no_step_of_an_unknown_kind();
+  bakes_steps_that_were_made_in_a_loop();
   borrows_bytes_that_are_kept_in_a_variable();
   each_block_gives_just_the_bytes_that_it_owns();
   a_block_that_was_moved_from_gives_no_bytes();
