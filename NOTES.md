@@ -14,6 +14,7 @@ None.
 8. A `Block` never gives bytes that it doesn't own.
 9. Whatever the names, a message of `bake` is valid UTF-8 with no control character, and two different names never read the same in it.
 10. In a block that's approved under limits, no asset breaks one, and no animation, when really played, nests deeper, takes more steps or lasts longer than they allow.
+11. A baked animation has the steps that its author made. Each names what its target said when the step was made.
 
 ## Other rules
 - A sprite is a rectangle of an image file, a sound is a file and a volume, and an animation is a list of steps. A step shows a sprite, starts a sound or plays another animation, and then waits.

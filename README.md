@@ -40,6 +40,9 @@ This builds the library and cpp/demo.cpp, which bakes a file, loads it and plays
 
 The two headers in cpp/ wrap `baked_bake_under`, `baked_verify`, `baked_verify_under` and `baked_escaped`, from the generated baked.h. These calls may run on any thread, and keep no state.
 
+## Texts and numbers
+Every name, file and target is copied when you give it, so it may be a literal, a string or a view, and may change or go afterward. A step copies its target when the step is made.
+
 ## Adding an asset again
 You can build one table from several lists that share assets. A repeat is an asset with the same name, kind, fields and steps as an earlier one. Baking skips it with no message, with limits or without. It takes no room in the block, and doesn't count toward the 4 GiB.
 

@@ -1,6 +1,7 @@
 // Collects assets, and bakes them into a block. Needs C++20.
 #pragma once
 
+#include <concepts>
 #include <deque>
 #include <memory>
 #include <set>
@@ -15,9 +16,17 @@ static_assert(uint32_t(Kind::sprite) == baked_Kind_sprite);
 static_assert(uint32_t(Kind::sound) == baked_Kind_sound);
 static_assert(uint32_t(Kind::animation) == baked_Kind_animation);
 
+namespace detail {
+// A step's own copy of an asset's name. Unlike a plain string, it takes a view with no cast.
+struct Name : std::string {
+  using std::string::string;
+  template <std::convertible_to<std::string_view> T> Name(const T& text) : std::string(text) {}
+};
+}  // namespace detail
+
 // One step of an animation. It shows a sprite, starts a sound or plays another animation, and then
 // waits for hold_ms.
-struct NamedStep { Kind kind; std::string_view target; uint32_t hold_ms; };
+struct NamedStep { Kind kind; detail::Name target; uint32_t hold_ms; };
 
 // Why some assets couldn't be baked.
 struct BadAssets { std::string message; };
