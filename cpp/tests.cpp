@@ -275,6 +275,61 @@ static void bakes_under_limits() {
   CHECK(refusal(assets, {.width = 0}) == R"(step 0 of "z" isn't for a sprite, a sound or an animation)");
 }
 
+static void check_out_of_range(const Assets& assets, const Limits& limits, const std::string& path) {
+  const std::string message = path + " isn't from 0 to 4294967295";
+  const Bytes block = baked_bytes(assets);
+  CHECK(verdict_under(block, limits) == message && refusal(assets, limits) == message);
+  CHECK(std::get<BadField>(verify(block, limits)).path == path);
+}
+
+static void refuses_a_duration_limit_that_is_out_of_range() {
+  const int budget = 1000, spent = 1001;
+  check_out_of_range(the_walk(), {.duration = budget - spent}, "limits.duration");
+  check_out_of_range(the_walk(), {.duration = 5'000'000'000}, "limits.duration");
+  Limits earlier = just_enough;
+  earlier.duration = -1;
+  check_out_of_range(the_walk(), earlier, "limits.duration");
+
+  const Bytes block = baked_bytes(the_walk());
+  CHECK(verdict_under(block, {.duration = int64_t{499}}) ==
+        "animations[1].steps[1].hold_ms goes over the duration limit of 499");
+  CHECK(verdict_under(block, {.duration = 500}) == "approved");
+  CHECK(verdict_under(block, {.duration = int64_t{4'294'967'295}}) == "approved");
+  CHECK(verdict_under(block, {.duration = std::nullopt}) == "approved");
+}
+
+static void a_bad_limit_comes_after_other_refusals_and_ahead_of_a_field_that_is_over() {
+  const Limits limits{.volume = 79, .steps = 4'294'967'296, .duration = -1};
+  check_out_of_range(the_walk(), limits, "limits.steps");
+  check_out_of_range(Assets(), limits, "limits.steps");
+  Assets misfiled;
+  misfiled.add_sound("s", "../s.ogg", 1);
+  check_out_of_range(misfiled, {.depth = -1, .plain_files = true}, "limits.depth");
+
+  const Bytes block = baked_bytes(the_walk());
+  CHECK(std::get<BadField>(verify(std::span(block).first(388), limits)).path == "header.size");
+  CHECK(std::get<BadField>(verify(std::span(block).subspan(2), limits)).path == "address");
+  Assets gone, odd;
+  gone.add_animation("z", {{Kind::sprite, "gone", 0}});
+  CHECK(refusal(gone, limits) == R"(step 0 of "z" names an asset that doesn't exist)");
+  odd.add_animation("z", {{Kind(7), "", 0}});
+  CHECK(refusal(odd, limits) == R"(step 0 of "z" isn't for a sprite, a sound or an animation)");
+}
+
+static void an_assets_whole_numbers_wrap() {
+  int minus_one = -1;
+  int64_t too_large = 5'000'000'000;
+  Assets assets;
+  assets.add_sprite("p", "p.png", minus_one, too_large, 1, 1);
+  assets.add_sound("s", "s.ogg", too_large);
+  assets.add_animation("a", {NamedStep(Kind::sprite, "p", minus_one)});
+  const Bytes block = baked_bytes(assets);
+  Table table = std::get<Table>(verify(block));
+  CHECK(table.sprites()[0].x == 4'294'967'295 && table.sprites()[0].y == 705'032'704);
+  CHECK(table.sounds()[0].volume == 705'032'704);
+  CHECK(table.steps(table.animations()[0])[0].hold_ms == 4'294'967'295);
+}
+
 static void skips_a_repeat() {
   const Bytes once = baked_bytes(the_walk());
   Assets assets = the_walk();
@@ -710,6 +765,9 @@ int main() {
   refuses_an_empty_or_misaligned_block();
   verifies_under_each_limit();
   bakes_under_limits();
+  refuses_a_duration_limit_that_is_out_of_range();
+  a_bad_limit_comes_after_other_refusals_and_ahead_of_a_field_that_is_over();
+  an_assets_whole_numbers_wrap();
   skips_a_repeat();
   skipping_a_repeat_hides_no_step_of_an_unknown_kind();
   bakes_what_each_text_said_when_it_was_given();
