@@ -316,6 +316,114 @@ static void a_bad_limit_comes_after_other_refusals_and_ahead_of_a_field_that_is_
   CHECK(refusal(odd, limits) == R"(step 0 of "z" isn't for a sprite, a sound or an animation)");
 }
 
+using Limit = decltype(Limits::width);
+
+// The limits that are numbers, in the order that a bad one is reported.
+static const std::pair<std::string, Limit Limits::*> number_limits[] = {
+    {"width", &Limits::width}, {"height", &Limits::height}, {"volume", &Limits::volume},
+    {"depth", &Limits::depth}, {"steps", &Limits::steps},   {"duration", &Limits::duration},
+};
+
+// The ways in which a game can give a limit its number.
+template <class T> static std::array<Limit, 6> ways_to_set_a_limit(T number) {
+  std::array<Limit, 6> limits{number, std::optional<T>(number), 1, 1, 1, 1};
+  limits[2] = number;
+  limits[3] = std::optional<T>(number);
+  limits[4].emplace(number);
+  *limits[5] = number;
+  return limits;
+}
+
+// A limit that's in range has to act just as that uint32_t does.
+static void check_limit(const Limit& given, std::optional<uint32_t> in_range) {
+  static const Assets assets = the_walk();
+  static const Bytes block = baked_bytes(assets);
+  for (const auto& [name, limit] : number_limits) {
+    Limits limits, plain;
+    limits.*limit = given;
+    plain.*limit = in_range;
+    if (!in_range) {
+      check_out_of_range(assets, limits, "limits." + name);
+    } else if (const std::string verdict = verdict_under(block, limits); verdict == "approved") {
+      CHECK(*in_range >= *(just_enough.*limit) && baked_bytes(assets, limits) == block);
+    } else {
+      CHECK(verdict.ends_with(name + " limit of " + std::to_string(*in_range)));
+      CHECK(refusal(assets, limits) == refusal(assets, plain));
+    }
+  }
+}
+
+// Tries a type's numbers on both sides of each power of two, and of each one's negative.
+template <class T> static void check_limits_of() {
+  for (size_t bit = 0; bit < sizeof(T) * 8; bit++) {
+    const __uint128_t power = __uint128_t{1} << bit;
+    for (__uint128_t bits : {power - 1, power, -power, ~power}) {
+      const T number = static_cast<T>(bits);
+      std::optional<uint32_t> in_range;
+      if (static_cast<__uint128_t>(number) <= 4'294'967'295) in_range = number;
+      for (const auto& given : ways_to_set_a_limit(number)) check_limit(given, in_range);
+    }
+  }
+}
+
+enum Budget : int64_t {};
+
+static void a_limit_is_applied_as_given_or_refused() {
+  check_limits_of<int8_t>(), check_limits_of<uint8_t>();
+  check_limits_of<int16_t>(), check_limits_of<uint16_t>();
+  check_limits_of<int32_t>(), check_limits_of<uint32_t>();
+  check_limits_of<int64_t>(), check_limits_of<uint64_t>();
+  check_limits_of<__int128_t>(), check_limits_of<__uint128_t>();
+  check_limits_of<Budget>();
+}
+
+static void reports_the_first_of_several_bad_limits() {
+  for (unsigned bad = 1; bad < 64; bad++) {
+    Limits limits;
+    for (int i = 0; i < 6; i++) limits.*number_limits[i].second = (bad >> i & 1) ? -1 : 0;
+    check_out_of_range(the_walk(), limits, "limits." + number_limits[std::countr_zero(bad)].first);
+  }
+}
+
+// Whether a T compiles, in each place that takes a number.
+template <class T>
+constexpr bool places_that_take[] = {
+    requires(Assets assets, T n) { assets.add_sprite("", "", n, 0, 0, 0); },
+    requires(Assets assets, T n) { assets.add_sprite("", "", 0, n, 0, 0); },
+    requires(Assets assets, T n) { assets.add_sprite("", "", 0, 0, n, 0); },
+    requires(Assets assets, T n) { assets.add_sprite("", "", 0, 0, 0, n); },
+    requires(Assets assets, T n) { assets.add_sound("", "", n); },
+    requires(T n) { NamedStep(Kind::sprite, "", n); },
+    requires(NamedStep step, T n) { step.hold_ms = n; },
+    requires(NamedStep step, T n) { step.hold_ms += n; },
+    requires(NamedStep step, T n) { step.hold_ms -= n; },
+    requires(NamedStep step, T n) { step.hold_ms *= n; },
+    requires(NamedStep step, T n) { step.hold_ms /= n; },
+    requires(T n) { Limits{.width = n}; },
+    requires(T n) { Limits{.height = n}; },
+    requires(T n) { Limits{.volume = n}; },
+    requires(T n) { Limits{.depth = n}; },
+    requires(T n) { Limits{.steps = n}; },
+    requires(T n) { Limits{.duration = n}; },
+    requires(Limits limits, T n) { limits.steps = n; },
+    requires(Limits limits, T n) { limits.steps.emplace(n); },
+    requires(Limits limits, T n) { *limits.steps = n; },
+    requires(Limits limits, std::optional<T> n) { limits.steps = n; },
+};
+
+template <class... T>
+constexpr bool taken_everywhere = (std::ranges::all_of(places_that_take<T>, std::identity{}) && ...);
+template <class... T>
+constexpr bool taken_nowhere = (std::ranges::none_of(places_that_take<T>, std::identity{}) && ...);
+
+// A game's own setting, which converts to its value.
+template <class T> struct Setting { operator T() const; };
+
+static_assert(taken_everywhere<bool, char, int, uint32_t, int64_t, size_t, __int128_t>);
+static_assert(taken_everywhere<Budget, Setting<int>, Setting<uint64_t>>);
+static_assert(taken_nowhere<float, double, long double>);
+static_assert(taken_nowhere<Setting<float>, Setting<double>>);
+
 static void an_assets_whole_numbers_wrap() {
   int minus_one = -1;
   int64_t too_large = 5'000'000'000;
@@ -765,6 +873,8 @@ int main() {
   refuses_an_empty_or_misaligned_block();
   verifies_under_each_limit();
   bakes_under_limits();
+  a_limit_is_applied_as_given_or_refused();
+  reports_the_first_of_several_bad_limits();
   refuses_a_duration_limit_that_is_out_of_range();
   a_bad_limit_comes_after_other_refusals_and_ahead_of_a_field_that_is_over();
   an_assets_whole_numbers_wrap();
