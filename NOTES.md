@@ -7,7 +7,7 @@ None.
 1. In an approved block, every offset that the game can reach is aligned, lies inside the block and leads to the right kind of record.
 2. No animation in an approved block contains itself, directly or through others, and none that does can be baked.
 3. No block, however hostile, and no limits make the verifier crash or hang, and its work is linear in the block's size. It needs no memory to approve a block that's given alone, and with limits no more than the block's size.
-4. A refusal names the first bad field, and a block that has no bad field is approved, memory permitting. The whole block's form is judged before any limit.
+4. A refusal names the first bad field, and a block that has no bad field is approved, if memory permits and the limits are in range. The whole block's form is judged before any limit.
 5. The same assets bake to identical bytes, or get the same refusal, in any input order, and however often each is added. Limits never change the bytes.
 6. Assets are baked unless two that differ have one name, a name or a file isn't UTF-8 or has a zero byte, a step names no asset of its kind, an animation contains itself, the block would take 4 GiB or more, or else it would be refused under the limits that are given. A baked block is approved under those limits, and holds just the assets that went in, with each asset and each string stored once.
 7. A binary search of an approved block's index finds each asset by its name.
@@ -15,6 +15,7 @@ None.
 9. Whatever the names, a message of `bake` is valid UTF-8 with no control character, and two different names never read the same in it.
 10. In a block that's approved under limits, no asset breaks one, and no animation, when really played, nests deeper, takes more steps or lasts longer than they allow.
 11. A baked animation has the steps that its author made. Each names what its target said when the step was made.
+12. A limit is either applied as it was given or refused.
 
 ## Other rules
 - A sprite is a rectangle of an image file, a sound is a file and a volume, and an animation is a list of steps. A step shows a sprite, starts a sound or plays another animation, and then waits.
@@ -32,4 +33,5 @@ None.
 - A block at an address that isn't a multiple of 4 is refused, with the path `address`.
 - If the library has no memory left to judge the limits, or to name a bad field, the block is refused with the path `memory`.
 - The first field over a limit is found by taking records as they're stored. The order is each sprite's `image`, `width` and `height`, each sound's `file` and `volume`, and each animation's steps, with running totals for that animation. A step's `target` is judged by depth, then steps, then duration, counting the step and what it plays but not its own wait. Its `hold_ms` is judged by duration with that wait.
-- `bake` gives each of its other refusals, including that of an unknown `Kind`, ahead of one for a limit. That one is for the field and the reason that `verify` would give for the block.
+- `bake` gives each of its other refusals, including that of an unknown `Kind`, ahead of one for a limit. That one is for the limit that's out of range, or the field and the reason, that `verify` would give for the block.
+- A limit that's out of range is refused even if the table has nothing for it to judge, and ahead of a file that isn't plain.

@@ -43,6 +43,10 @@ The two headers in cpp/ wrap `baked_bake_under`, `baked_verify`, `baked_verify_u
 ## Texts and numbers
 Every name, file and target is copied when you give it, so it may be a literal, a string or a view, and may change or go afterward. A step copies its target when the step is made.
 
+A floating-point number doesn't compile, as a limit or as any number of an asset or a step, so round it first. An asset's whole numbers, including a step's wait, are converted as C++ converts them to `uint32_t`. So an x of -1 is 4,294,967,295, and one of 5,000,000,000 is 705,032,704.
+
+A limit is never converted in that way. It may have any integer type, and is refused if it's out of range. But unsigned arithmetic that has already wrapped can't be caught: if `budget` is a `uint32_t` of 1000 and `spent` one of 1001, `budget - spent` is a good limit of 4,294,967,295. So work out a limit in a signed type.
+
 ## Adding an asset again
 You can build one table from several lists that share assets. A repeat is an asset with the same name, kind, fields and steps as an earlier one. Baking skips it with no message, with limits or without. It takes no room in the block, and doesn't count toward the 4 GiB.
 
@@ -95,9 +99,9 @@ Any limit may be left out. Each number is from 0 to 4,294,967,295, a value that 
 | `duration` | This bounds the milliseconds of all those steps' waits. Give `steps` too, since any number of steps can wait for 0 ms. |
 | `plain_files` | Each sprite's image and sound's file has to be one or more parts joined by `/`. No part is empty, ends in a dot or a space, or has `\`, `:` or a control character (as for escaping, below). |
 
-The whole block's form is judged first, and then the first field that breaks a limit is refused, in the order that NOTES.md gives. The message is the path, and then `isn't a plain file name` or words such as `goes over the steps limit of 7`. With limits, `verify` may take memory, though no more than the block's size.
+The whole block's form is judged first. Next, a limit that's out of range is refused, with a path such as `limits.duration` and the message `limits.duration isn't from 0 to 4294967295`. If there are several, it's the first in the table above. Then the first field that breaks a limit is refused, in the order that NOTES.md gives. The message is the path, and then `isn't a plain file name` or words such as `goes over the steps limit of 7`. With limits, `verify` may take memory, though no more than the block's size.
 
-A table's author can give the same limits, as in `assets.bake(mod_limits)`. That refuses the same field for the same reason, but by name, as in `the volume of "step" goes over the volume limit of 79` or `step 1 of "walk" goes over the steps limit of 7`. Limits aren't stored in a block, and never change its bytes.
+A table's author can give the same limits, as in `assets.bake(mod_limits)`. That refuses the same field for the same reason, but by name, as in `the volume of "step" goes over the volume limit of 79` or `step 1 of "walk" goes over the steps limit of 7`. A limit that's out of range gets the same message as in verifying. Limits aren't stored in a block, and never change its bytes.
 
 ## Names in messages
 A message of `bake` writes a name like this:
@@ -155,6 +159,7 @@ The claims are in baked.stet and proved.stet, and the one about messages is in s
 - If the library runs out of memory, the C++ `bake` returns an error, and `escaped` gives nothing. The C++ `verify` needs none to approve a block that's given alone. If it has none to judge the limits or to name a bad field, it refuses the block with the path `memory`. What the headers allocate themselves, such as a message's `std::string`, comes from `new`, and so may throw `std::bad_alloc`.
 - The C++ `bake` refuses a step whose `Kind` isn't one of the three, ahead of any limit.
 - The C++ `verify` checks that the block's address is aligned.
+- The C++ `verify` and `bake` check that each limit is in range, so the proofs only speak of limits that are.
 
 ## What's only tested
 - The text of `verify`'s refusal. Its path is compared with a plain verifier's, on every flipped bit of a sample, on every offset in each of its words, and on generated damage. Each reason has an example.
@@ -165,6 +170,8 @@ The claims are in baked.stet and proved.stet, and the one about messages is in s
 - The order of the records in a baked block, which FORMAT.md gives under "What baking chooses". It's compared with a plain model on generated assets, and two blocks are worked by hand.
 - The C++ headers, including the binary search in `find`. Every bit of every number is sent through them and back, and they read thousands of damaged but approved blocks under the address and undefined-behavior sanitizers.
 - Which arguments `verify` and `Block::bytes` compile with, for several kinds of owner and span.
+- That each text is baked as it was when it was given. It's tried on ten ways of giving a step its target.
+- That a limit is applied as given or refused, and that a floating-point number doesn't compile. Each limit is tried with eleven integer types around every power of two, set in six ways.
 - That a `Block` gives just the bytes that it owns, through 10,000 random bakes, moves, swaps and drops.
 - That the C++ `bake` and `verify` return, and leak nothing, whichever of the library's allocations fails.
 - That the time grows in proportion to a block's size. cpp/scale.cpp makes five shapes of table 100 times as large, and fails if baking, or verifying with limits or without, then takes over 15 times as long for each byte. It measured these, on one core:

@@ -22,11 +22,31 @@ struct Name : std::string {
   using std::string::string;
   template <std::convertible_to<std::string_view> T> Name(const T& text) : std::string(text) {}
 };
+
+// A number of an asset or a step. It's converted as a uint32_t would be, but only from a whole one.
+class Number {
+ public:
+  Number() = default;
+  constexpr Number(uint32_t number) : number_(number) {}
+  template <Whole T> requires std::is_class_v<T>
+  constexpr Number(const T& number) : number_(number) {}
+  template <std::convertible_to<uint32_t> T> requires(!Whole<T>)
+  Number(const T&) = delete;  // Round it first.
+  constexpr operator uint32_t() const { return number_; }
+
+  template <Whole T> Number& operator+=(T other) { return *this = number_ + other; }
+  template <Whole T> Number& operator-=(T other) { return *this = number_ - other; }
+  template <Whole T> Number& operator*=(T other) { return *this = number_ * other; }
+  template <Whole T> Number& operator/=(T other) { return *this = number_ / other; }
+
+ private:
+  uint32_t number_ = 0;
+};
 }  // namespace detail
 
 // One step of an animation. It shows a sprite, starts a sound or plays another animation, and then
 // waits for hold_ms.
-struct NamedStep { Kind kind; detail::Name target; uint32_t hold_ms; };
+struct NamedStep { Kind kind; detail::Name target; detail::Number hold_ms; };
 
 // Why some assets couldn't be baked.
 struct BadAssets { std::string message; };
@@ -67,13 +87,13 @@ class [[gnu::visibility("default")]] Assets {
   Assets(Assets&&) = default;
   Assets& operator=(Assets&&) = default;
 
-  void add_sprite(std::string_view name, std::string_view image, uint32_t x, uint32_t y,
-                  uint32_t width, uint32_t height) {
+  void add_sprite(std::string_view name, std::string_view image, detail::Number x, detail::Number y,
+                  detail::Number width, detail::Number height) {
     baked_Sprite sprite{.image = keep(image), .x = x, .y = y, .width = width, .height = height};
     assets_.push_back({keep(name), {.kind = baked_Content_sprite, .sprite = sprite}});
   }
 
-  void add_sound(std::string_view name, std::string_view file, uint32_t volume) {
+  void add_sound(std::string_view name, std::string_view file, detail::Number volume) {
     baked_Sound sound{.file = keep(file), .volume = volume};
     assets_.push_back({keep(name), {.kind = baked_Content_sound, .sound = sound}});
   }
@@ -100,8 +120,11 @@ class [[gnu::visibility("default")]] Assets {
     detail::Heap heap(new baked_Heap{});
     baked_U8ListOrBadAssets result;
 
-    // A step of an unknown kind is refused below, and that comes ahead of any limit.
-    const baked_Limits given = detail::for_library(steps_of_unknown_kind_.empty() ? limits : Limits{});
+    // A step of an unknown kind and a limit that's out of range are refused below. They come ahead of
+    // any field that's over a limit, so the library is then given no limits.
+    auto bad_limit = detail::check_ranges(limits);
+    const bool is_refused_below = !steps_of_unknown_kind_.empty() || bad_limit;
+    const baked_Limits given = detail::for_library(is_refused_below ? Limits{} : limits);
     const baked_AssetSlice assets{assets_.data(), assets_.size()};
     if (baked_try_bake_under(heap.get(), assets, &given, &result) != baked_RETURNED) return stopped();
 
@@ -118,6 +141,7 @@ class [[gnu::visibility("default")]] Assets {
                        "\" isn't for a sprite, a sound or an animation"};
     }
 
+    if (bad_limit) return BadAssets{std::move(bad_limit->message)};
     return Block(std::move(heap), result.ok);
   }
 

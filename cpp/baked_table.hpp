@@ -73,14 +73,34 @@ static_assert(sizeof(IndexEntry) == 12);
 // with it.
 struct BadField { std::string path, message; };
 
+namespace detail {
+// An integer of any width, or something that converts to one. A floating-point number has no `~`.
+template <class T>
+concept Whole = std::is_convertible_v<const T&, uint32_t> && requires(const T& number) { ~+number; };
+
+// A limit's number as it was given, so that one that's out of range can be refused. One that doesn't
+// fit even here is kept as the nearest that does, which is out of range too.
+class Bound {
+ public:
+  template <Whole T> constexpr Bound(const T& number) {
+    if (__builtin_add_overflow(+number, 0, &number_)) number_ = +number > 0 ? INT64_MAX : INT64_MIN;
+  }
+  constexpr operator int64_t() const { return number_; }
+
+ private:
+  int64_t number_ = 0;
+};
+}  // namespace detail
+
 // What a game asks of a block beyond its form. A limit that's left out allows anything, and a value
-// that equals its limit passes. README.md defines each.
+// that equals its limit passes. Each takes any integer, and is refused when it's used if that isn't
+// from 0 to 4,294,967,295. README.md defines each.
 struct Limits {
   // These bound a sprite's x + width, and its y + height.
-  std::optional<uint32_t> width{}, height{};
-  std::optional<uint32_t> volume{};
+  std::optional<detail::Bound> width{}, height{};
+  std::optional<detail::Bound> volume{};
   // These bound one playing of an animation, with all that it plays. A duration is in milliseconds.
-  std::optional<uint32_t> depth{}, steps{}, duration{};
+  std::optional<detail::Bound> depth{}, steps{}, duration{};
   bool plain_files = false;
 };
 
@@ -156,9 +176,23 @@ inline std::optional<BadField> check_address(std::span<const std::byte> block) {
   return BadField{"address", "address of the block isn't a multiple of 4"};
 }
 
+// Names the first limit that's out of range.
+inline std::optional<BadField> check_ranges(const Limits& limits) {
+  for (const auto& [name, most] : {std::pair{"width", limits.width}, {"height", limits.height},
+                                   {"volume", limits.volume}, {"depth", limits.depth},
+                                   {"steps", limits.steps}, {"duration", limits.duration}}) {
+    if (!most || std::in_range<uint32_t, int64_t>(*most)) continue;
+    const std::string path = std::string("limits.") + name;
+    return BadField{path, path + " isn't from 0 to 4294967295"};
+  }
+
+  return std::nullopt;
+}
+
+// The limits have to have passed check_ranges.
 inline baked_Limits for_library(const Limits& limits) {
-  auto given = [](std::optional<uint32_t> most) {
-    return baked_U32OrNone{most.has_value(), most.value_or(0)};
+  auto given = [](std::optional<Bound> most) {
+    return baked_U32OrNone{most.has_value(), static_cast<uint32_t>(most.value_or(0))};
   };
   return {.width = given(limits.width), .height = given(limits.height),
           .volume = given(limits.volume), .depth = given(limits.depth),
@@ -191,10 +225,15 @@ inline std::variant<Table, BadField> verify(std::span<const std::byte> block) {
   return detail::describe_field(baked_try_BadField_path, baked_try_BadField_message, &verdict.failed);
 }
 
-// Judges the whole block's form in the same way, and then names the first field that breaks a limit.
-// This may take memory, though no more than the block's size.
+// Judges the whole block's form in the same way, and then names the first limit that's out of range,
+// or else the first field that breaks one. This may take memory, though no more than the block's size.
 inline std::variant<Table, BadField> verify(std::span<const std::byte> block, const Limits& limits) {
   if (auto bad = detail::check_address(block)) return std::move(*bad);
+  if (auto bad = detail::check_ranges(limits)) {
+    auto form = verify(block);
+    if (std::holds_alternative<BadField>(form)) return form;
+    return std::move(*bad);
+  }
 
   // A heap would take a kilobyte even for a smaller block. This call leaks nothing without one, since
   // it holds no other memory when it asks for some.
