@@ -21,6 +21,11 @@ play_fails() {
   echo "$3" | diff - $out/refusal.txt >&2
 }
 
+# This takes the longest to compile, so the demo is tried in the meantime.
+compile tests -O1 -g -fsanitize=address,undefined -fno-sanitize-recover=all &
+compiling_tests=$!
+trap wait EXIT
+
 compile demo -O2
 $out/demo bake $out/sample.bin
 $out/demo play $out/sample.bin walk > $out/timeline.txt
@@ -60,7 +65,7 @@ diff - $out/timeline.txt <<'END'
 5 ms: start 音\x07\x7f\".ogg
 END
 
-compile tests -O1 -g -fsanitize=address,undefined -fno-sanitize-recover=all
+wait $compiling_tests
 $out/tests
 
 # This takes seconds, but quadratic work on its largest tables could take hours.
