@@ -670,6 +670,39 @@ template <class T> static bool is_one_of(std::span<const T> rows, const T* recor
   return std::any_of(rows.begin(), rows.end(), [&](const T& row) { return &row == record; });
 }
 
+static bool is_empty_c_string(std::string_view text) {
+  return text.empty() && text.data() && text.data()[0] == 0;
+}
+
+static void does_not_follow_another_tables_offsets() {
+  const Bytes hero_block = baked_bytes(just_the_hero()), walk_block = baked_bytes(the_walk());
+  const Table hero = std::get<Table>(verify(hero_block)), walk = std::get<Table>(verify(walk_block));
+  const auto file = walk.find<Sound>("step")->file, name = walk.find<Sprite>("right")->name;
+  CHECK(file.bytes == 100 && is_empty_c_string(hero.text(file)));
+  CHECK(name.bytes == 84 && is_empty_c_string(hero.text(name)));
+  const Animation& stride = *walk.find<Animation>("stride");
+  CHECK(hero.steps(stride).empty() && !hero.target<Sprite>(walk.steps(stride)[0]));
+
+  // This offset happens to fit.
+  const auto image = walk.find<Sprite>("left")->image;
+  CHECK(image.bytes == 68 && hero.text(image) == "hero");
+}
+
+static void follows_a_copy_of_its_own_record_unless_it_was_changed() {
+  const Bytes block = baked_bytes(the_walk());
+  const Table table = std::get<Table>(verify(block));
+  const Animation stride = *table.find<Animation>("stride");
+  CHECK(table.steps(stride).size() == 3);
+  CHECK(table.steps({stride.name, {stride.steps.bytes + 4}, 3}).empty());
+  CHECK(table.steps({stride.name, stride.steps, 6}).empty());
+  CHECK(table.steps({stride.name, stride.steps, 4'294'967'295}).empty());
+
+  const Step step = table.steps(stride)[0];
+  CHECK(table.target<Sprite>(step) == table.find<Sprite>("left"));
+  CHECK(!table.target<Sprite>(Step{step.kind, step.target + 4, step.hold_ms}));
+  CHECK(!table.target<Sound>(Step{Kind::sound, step.target, step.hold_ms}));
+}
+
 // Touches all that a game could, with no checks of its own. A cycle would overflow the stack.
 static void read_text(const Table& table, Offset<String> string) {
   CHECK(std::strlen(table.text(string).data()) == table.text(string).size());
@@ -886,6 +919,8 @@ int main() {
   each_block_gives_just_the_bytes_that_it_owns();
   a_block_that_was_moved_from_gives_no_bytes();
   a_block_that_was_assigned_from_gives_no_bytes();
+  does_not_follow_another_tables_offsets();
+  follows_a_copy_of_its_own_record_unless_it_was_changed();
   works_on_several_threads_at_once();
   baking_survives_running_out_of_memory();
   verifying_survives_running_out_of_memory();
