@@ -703,6 +703,75 @@ static void follows_a_copy_of_its_own_record_unless_it_was_changed() {
   CHECK(!table.target<Sound>(Step{Kind::sound, step.target, step.hold_ms}));
 }
 
+// Every number up to a little past a block's end, and those that could wrap to one in a sum, or when
+// they're multiplied by a step's size.
+static std::vector<uint32_t> numbers_to_try(uint32_t block_size) {
+  std::vector<uint32_t> numbers;
+  for (uint32_t n = 0; n < block_size + 30; n++) numbers.push_back(n);
+  for (uint32_t wrap : {0x1555'5555u, 0x4000'0000u, 0x8000'0000u, 0xffff'ffffu - 30}) {
+    for (uint32_t n = 0; n <= 30; n++) numbers.push_back(wrap + n);
+  }
+
+  return numbers;
+}
+
+template <class T> static const T* row_at(const Bytes& block, std::span<const T> rows, uint64_t offset) {
+  for (const T& row : rows) {
+    if (uint64_t(reinterpret_cast<const std::byte*>(&row) - block.data()) == offset) return &row;
+  }
+
+  return nullptr;
+}
+
+template <class T>
+static void check_targets(const Bytes& block, const Table& table, std::span<const T> rows, uint32_t to) {
+  for (Kind kind : {Kind::sprite, Kind::sound, Kind::animation, Kind(3), Kind(256)}) {
+    const T* expected = kind == T::kind ? row_at(block, rows, to) : nullptr;
+    CHECK(table.target<T>(Step{kind, to, 0}) == expected);
+    CHECK(table.target<T>(IndexEntry{{0}, kind, to}) == expected);
+  }
+}
+
+// Compares each kind of read with a search through all of the table's own records.
+static void check_every_offset(const Assets& assets) {
+  const Bytes block = baked_bytes(assets);
+  const Table table = std::get<Table>(verify(block));
+  const Header& header = *reinterpret_cast<const Header*>(block.data());
+  auto rows = [&]<class T>(Extent<T> extent) {
+    return std::span(reinterpret_cast<const T*>(block.data() + extent.offset.bytes), extent.count);
+  };
+
+  const std::vector<uint32_t> numbers = numbers_to_try(block.size());
+  for (uint32_t offset : numbers) {
+    const std::string_view text = table.text({offset});
+    if (const String* string = row_at(block, rows(header.strings), offset)) {
+      CHECK(text.data() == reinterpret_cast<const char*>(&block[string->text.bytes]));
+      CHECK(text.size() == string->size);
+    } else {
+      CHECK(is_empty_c_string(text));
+    }
+
+    check_targets(block, table, table.sprites(), offset);
+    check_targets(block, table, table.sounds(), offset);
+    check_targets(block, table, table.animations(), offset);
+
+    uint64_t whole_steps = 0;
+    while (row_at(block, rows(header.steps), offset + whole_steps * sizeof(Step))) whole_steps++;
+    for (uint32_t count : numbers) {
+      const auto steps = table.steps({{0}, {offset}, count});
+      CHECK(steps.size() == (count <= whole_steps ? count : 0));
+      CHECK(steps.empty() || steps.data() == row_at(block, rows(header.steps), offset));
+    }
+  }
+}
+
+static void follows_just_the_offsets_of_its_own_records() {
+  for (const Assets& assets :
+       {Assets(), just_the_hero(), the_walk(), the_walk(just_the_hero()), sample()}) {
+    check_every_offset(assets);
+  }
+}
+
 // Touches all that a game could, with no checks of its own. A cycle would overflow the stack.
 static void read_text(const Table& table, Offset<String> string) {
   CHECK(std::strlen(table.text(string).data()) == table.text(string).size());
@@ -919,6 +988,7 @@ int main() {
   each_block_gives_just_the_bytes_that_it_owns();
   a_block_that_was_moved_from_gives_no_bytes();
   a_block_that_was_assigned_from_gives_no_bytes();
+  follows_just_the_offsets_of_its_own_records();
   does_not_follow_another_tables_offsets();
   follows_a_copy_of_its_own_record_unless_it_was_changed();
   works_on_several_threads_at_once();
