@@ -16,12 +16,14 @@ None.
 10. In a block that's approved under limits, no asset breaks one, and no animation, when really played, nests deeper, takes more steps or lasts longer than they allow.
 11. A baked animation has the steps that its author made. Each names what its target said when the step was made.
 12. A limit is either applied as it was given or refused.
+13. A `Table` never reads outside its block, whatever record it's given. Following an offset takes constant time, and a copy of one of its records works as the original does.
 
 ## Other rules
 - A sprite is a rectangle of an image file, a sound is a file and a volume, and an animation is a list of steps. A step shows a sprite, starts a sound or plays another animation, and then waits.
 - Sprites, sounds and animations share one namespace, so each name means one asset.
 - A step that plays an animation that comes later in the block is refused, even if there's no cycle.
 - An offset with a count of 0 isn't reachable, so an empty list's may be the block's end.
+- A `Table` judges only the offset that it's asked to follow. So a changed copy of an animation gives any run of the table's whole steps, even one that reaches into the next animation's.
 - Given only a block, `verify` judges its form alone. It has no fixed limit on an animation's depth or length, and no view on files or rectangles. Those are each game's choice, which it makes by giving limits.
 - Names are compared and sorted by their bytes, so "Hero" and "hero" are two names.
 - A name or a file may be empty, and so may an animation or a whole block.

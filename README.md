@@ -116,6 +116,7 @@ A `Table` gives each text exactly as it's stored. To print one in this way, pass
   - The compiler catches a temporary, const or not. `verify` doesn't take one that owns its bytes, as in `verify(load())`, and a temporary `Block` doesn't give its `bytes()`. Keep either in a variable. Any span is taken, and so is a temporary view of your own that's a `std::ranges::borrowed_range`.
   - The rest is left to the game: an owner that goes out of scope, is assigned to or is resized while its `Table` is in use, and a span that was made from a temporary, as in `verify(std::span<const std::byte>(load()))`.
   - Moving a `Block` to another leaves its bytes where they are, so a `Table` of them is good while their new owner lives. The `Block` that was moved from gives no bytes.
+- Give each record to the `Table` that it came from. A table follows an offset only if it leads to one of its own records of the right kind, and for an animation, only if all the steps are whole steps of its own. Otherwise it gives an empty text (still a C string), no steps or a null target, so it never reads outside its block. But another table's offset may happen to fit, and then gives this table's record, with no sign of the mistake.
 - Open files with care. `plain_files` judges only the text, so links on a disk and devices' names such as `NUL` are left to the game. So are which folder a file is looked for in, how long its name is, whether it exists and what it holds. Without that limit, a file may be `../../secret`.
 - Check each rectangle against its real image, which may be smaller than `width` and `height` allow. A rectangle may also be empty. Without those limits, its edges may overflow 32 bits.
 - Distrust assets' names, which no limit covers. Don't use one as a path, and escape one to print it.
@@ -169,6 +170,7 @@ The claims are in baked.stet and proved.stet, and the one about messages is in s
 - The exact spelling of each escape, and that nothing else in a name is escaped. It's tried on every character, and on drawn names in each message. That includes the message for an unknown `Kind`, which the header puts together.
 - The order of the records in a baked block, which FORMAT.md gives under "What baking chooses". It's compared with a plain model on generated assets, and two blocks are worked by hand.
 - The C++ headers, including the binary search in `find`. Every bit of every number is sent through them and back, and they read thousands of damaged but approved blocks under the address and undefined-behavior sanitizers.
+- That a `Table` follows just the offsets of its own records. It's tried on five tables, with every offset and count up to past the block's end, and with those that could wrap.
 - Which arguments `verify` and `Block::bytes` compile with, for several kinds of owner and span.
 - That each text is baked as it was when it was given. It's tried on ten ways of giving a step its target.
 - That a limit is applied as given or refused, and that a floating-point number doesn't compile. Each limit is tried with eleven integer types around every power of two, set in six ways.

@@ -105,7 +105,8 @@ struct Limits {
 };
 
 // An approved block, which only `verify` can make. It borrows the bytes, so keep those alive and
-// unchanged for as long as it's used.
+// unchanged for as long as it's used. It may be given any record, and only follows an offset that
+// leads to one of its own records of the right kind.
 class Table {
  public:
   std::span<const Sprite> sprites() const { return rows(header().sprites); }
@@ -114,18 +115,23 @@ class Table {
   std::span<const Animation> animations() const { return rows(header().animations); }
   std::span<const IndexEntry> index() const { return rows(header().index); }
 
+  // There are none unless they're all steps of this table.
   std::span<const Step> steps(const Animation& animation) const {
+    if (!holds(header().steps, animation.steps.bytes, animation.step_count)) return {};
     return {at(animation.steps), animation.step_count};
   }
 
-  // A zero byte follows the text, so its data() is also a C string.
+  // A zero byte follows the text, so its data() is also a C string. It's empty if this table has no
+  // such string.
   std::string_view text(Offset<String> string) const {
+    if (!holds(header().strings, string.bytes)) return "";
     return {at(at(string)->text), at(string)->size};
   }
 
-  // What a Step or an IndexEntry leads to, or null if that isn't a T.
+  // What a Step or an IndexEntry leads to, or null if that isn't a T of this table.
   template <class T, class Link> const T* target(const Link& link) const {
-    return link.kind == T::kind ? at(Offset<T>{link.target}) : nullptr;
+    if (link.kind != T::kind || !holds_asset(T::kind, link.target)) return nullptr;
+    return at(Offset<T>{link.target});
   }
 
   // The Sprite, Sound or Animation that has this name, or null.
@@ -148,6 +154,18 @@ class Table {
     return {at(extent.offset), extent.count};
   }
   const Header& header() const { return *at(Offset<Header>{0}); }
+
+  // Whether `count` whole records of this extent start at the offset.
+  template <class T> static bool holds(Extent<T> extent, uint32_t offset, uint32_t count = 1) {
+    if (offset < extent.offset.bytes) return false;
+    const uint64_t skipped = offset - extent.offset.bytes;
+    return skipped % sizeof(T) == 0 && skipped / sizeof(T) + count <= extent.count;
+  }
+  bool holds_asset(Kind kind, uint32_t offset) const {
+    if (kind == Kind::sprite) return holds(header().sprites, offset);
+    if (kind == Kind::sound) return holds(header().sounds, offset);
+    return holds(header().animations, offset);
+  }
 
   const std::byte* base_;
 };

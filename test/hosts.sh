@@ -40,6 +40,13 @@ END
 
 play_fails $out/sample.bin walk "can't write the timeline" > /dev/full
 
+most=16777216
+head -c $most /dev/zero > $out/zeros.bin
+play_fails $out/zeros.bin walk "refused: header.magic doesn't mark this as a block of assets"
+printf '\0' >> $out/zeros.bin
+play_fails $out/zeros.bin walk "the file is over 16 MiB"
+cat $out/sample.bin | $out/demo play /dev/stdin walk | diff $out/timeline.txt -
+
 # This points the first step of stride into the middle of a sprite.
 printf '\300' | dd of=$out/sample.bin bs=1 seek=276 conv=notrunc status=none
 play_fails $out/sample.bin walk \
