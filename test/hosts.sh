@@ -41,6 +41,29 @@ END
 play_fails $out/sample.bin walk "can't write the timeline" > /dev/full
 
 most=16777216
+
+# Whatever a pipe holds, the demo takes no more than a buffer beyond its limit, and leaves the rest.
+for start in /dev/null $out/sample.bin; do
+  for size in $((most * 4)) $((most + 65536)) $((most + 1)); do
+    cat $start /dev/zero | head -c $size | {
+      play_fails /dev/stdin walk "the file is over 16 MiB"
+      test $((size - $(wc -c))) -le $((most + 65536))
+    }
+  done
+done
+
+# These never end. They come after those that do, since a demo with no limit would fill the memory.
+play_fails /dev/zero walk "the file is over 16 MiB"
+yes | play_fails /dev/stdin walk "the file is over 16 MiB"
+
+# This one stays open after the byte that's too many, and sends no more.
+rm -f $out/pipe
+mkfifo $out/pipe
+{
+  timeout 20 head -c $((most + 1)) /dev/zero > $out/pipe 3<&- &
+  play_fails $out/pipe walk "the file is over 16 MiB"
+} 3<> $out/pipe
+
 head -c $most /dev/zero > $out/zeros.bin
 play_fails $out/zeros.bin walk "refused: header.magic doesn't mark this as a block of assets"
 printf '\0' >> $out/zeros.bin
