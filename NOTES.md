@@ -37,3 +37,4 @@ None.
 - The first field over a limit is found by taking records as they're stored. The order is each sprite's `image`, `width` and `height`, each sound's `file` and `volume`, and each animation's steps, with running totals for that animation. A step's `target` is judged by depth, then steps, then duration, counting the step and what it plays but not its own wait. Its `hold_ms` is judged by duration with that wait.
 - `bake` gives each of its other refusals, including that of an unknown `Kind`, ahead of one for a limit. That one is for the limit that's out of range, or the field and the reason, that `verify` would give for the block.
 - A limit that's out of range is refused even if the table has nothing for it to judge, and ahead of a file that isn't plain.
+- The demo stops reading once its input is over 16 MiB, writes `the file is over 16 MiB` to standard error and exits with 1, whatever the input holds.

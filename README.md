@@ -28,7 +28,7 @@ int main() {
 ```
 
 ## Building
-This builds the library and cpp/demo.cpp, which bakes a file, loads it and plays up to 100,000 steps of an animation. Put your own program in the demo's place.
+This builds the library and cpp/demo.cpp, which bakes a file, loads one of up to 16 MiB and plays up to 100,000 steps of an animation. Put your own program in the demo's place.
 
     stet release baked.stet --lib c -o dist/c
     cc -O2 -c dist/c/baked_rt.c -o dist/c/rt.o
@@ -120,7 +120,7 @@ A `Table` gives each text exactly as it's stored. To print one in this way, pass
 - Open files with care. `plain_files` judges only the text, so links on a disk and devices' names such as `NUL` are left to the game. So are which folder a file is looked for in, how long its name is, whether it exists and what it holds. Without that limit, a file may be `../../secret`.
 - Check each rectangle against its real image, which may be smaller than `width` and `height` allow. A rectangle may also be empty. Without those limits, its edges may overflow 32 bits.
 - Distrust assets' names, which no limit covers. Don't use one as a path, and escape one to print it.
-- Bound the size of the file that it reads, which also bounds the number of assets.
+- Bound the size of the file that it reads, which also bounds the number of assets. A pipe or a device has no size to ask for, so count the bytes as they come, as the demo does.
 - Bound how many animations it plays at once, and how often it repeats one, since the limits are about one playing. An animation may have no steps, or last 0 ms. Without `depth` and `steps`, one may be nested a million deep or be very long, so play it with a stack of your own and only so many steps in a frame, as the demo does.
 
 ## What's proved

@@ -1,4 +1,6 @@
 // A small caller. It bakes a few assets to a file, and loads such a file as a game would.
+#include <algorithm>
+#include <cstdio>
 #include <cstdlib>
 #include <fstream>
 #include <iostream>
@@ -76,13 +78,18 @@ static bool play(const baked::Table& table, const baked::Animation& animation) {
   return true;
 }
 
+// A player's file may be huge, or a pipe or a device with no end, so this counts what it reads.
+constexpr size_t max_file_mib = 16, max_file_size = max_file_mib << 20;
+
 static int load_and_play(const char* path, std::string_view name) {
   std::ifstream file(path, std::ios::binary);
   std::vector<char> bytes;
   char chunk[1 << 16];
-  while (file.read(chunk, sizeof chunk) || file.gcount() > 0) {
+  while (file && bytes.size() < max_file_size) {
+    file.read(chunk, std::min(sizeof chunk, max_file_size - bytes.size()));
     bytes.insert(bytes.end(), chunk, chunk + file.gcount());
   }
+  if (file.peek() != EOF) return fail("the file is over " + std::to_string(max_file_mib) + " MiB");
   if (!file.eof()) return fail("can't read the file");
 
   auto verdict = baked::verify(std::as_bytes(std::span(bytes)));
