@@ -963,6 +963,48 @@ static void refuses_assets_with_no_memory_left() {
   CHECK(std::holds_alternative<BadAssets>(result));
 }
 
+// Set to a number of calls of `new`, after which the next one throws.
+static thread_local long news_left = -1;
+
+void* operator new(size_t size) {
+  if (news_left >= 0 && news_left-- == 0) throw std::bad_alloc();
+  return std::malloc(size);
+}
+// If these are inlined, gcc warns that `free` doesn't match `new`.
+[[gnu::noinline]] void operator delete(void* memory) noexcept { std::free(memory); }
+[[gnu::noinline]] void operator delete(void* memory, size_t) noexcept { std::free(memory); }
+
+static bool throws_after(long allowed, auto call) {
+  news_left = allowed;
+  try {
+    call();
+  } catch (const std::bad_alloc&) {
+    return true;
+  }
+
+  news_left = -1;
+  return false;
+}
+
+static void does_not_refuse_an_animation_that_was_never_added() {
+  const Bytes hero = baked_bytes(just_the_hero());
+  for (long allowed = 0;; allowed++) {
+    Assets assets = just_the_hero();
+    auto add = [&] {
+      assets.add_animation("an animation with a long name", {{Kind::sprite, "hero", 1}, {Kind(7), "", 1}});
+    };
+    if (throws_after(allowed, add)) {
+      CHECK(std::holds_alternative<Block>(assets.bake()) && baked_bytes(assets) == hero);
+      continue;
+    }
+
+    CHECK(allowed > 0 && hero.size() == 140);
+    CHECK(refusal(assets) ==
+          R"(step 1 of "an animation with a long name" isn't for a sprite, a sound or an animation)");
+    return;
+  }
+}
+
 int main() {
   baked_use_allocator(&scarce_allocator);
   reads_a_baked_block_in_place();
@@ -998,4 +1040,5 @@ int main() {
   limits_take_no_more_memory_than_the_block();
   refuses_a_block_with_no_memory_left();
   refuses_assets_with_no_memory_left();
+  does_not_refuse_an_animation_that_was_never_added();
 }
