@@ -869,14 +869,16 @@ static long allocations_needed(auto call, std::string_view shortage) {
   }
 }
 
+static std::string block_or_message(const Assets& assets, const Limits& limits = {}) {
+  auto result = assets.bake(limits);
+  if (auto* bad = std::get_if<BadAssets>(&result)) return bad->message;
+  auto bytes = std::get<Block>(result).bytes();
+  return std::string(reinterpret_cast<const char*>(bytes.data()), bytes.size());
+}
+
 static void bake_with_scarce_memory(const Assets& assets, const Limits& limits = {}) {
-  auto block_or_message = [&] {
-    auto result = assets.bake(limits);
-    if (auto* bad = std::get_if<BadAssets>(&result)) return bad->message;
-    auto bytes = std::get<Block>(result).bytes();
-    return std::string(reinterpret_cast<const char*>(bytes.data()), bytes.size());
-  };
-  CHECK(allocations_needed(block_or_message, "baking stopped: Memory") > 0);
+  auto bake = [&] { return block_or_message(assets, limits); };
+  CHECK(allocations_needed(bake, "baking stopped: Memory") > 0);
 }
 
 static void baking_survives_running_out_of_memory() {
@@ -986,6 +988,37 @@ static bool throws_after(long allowed, auto call) {
   return false;
 }
 
+// Makes drawn calls that throw at a drawn allocation, and compares each later bake with that of
+// assets that were only given the calls that returned.
+static void a_call_that_throws_has_no_effect_on_a_later_bake() {
+  std::mt19937 random(1);
+  int throws = 0;
+  for (int round = 0; round < 200; round++) {
+    Assets assets = just_the_hero(), expected = just_the_hero();
+    for (int calls = 0; calls < 30; calls++) {
+      const std::string name = std::string(random() % 30, 'n') + std::to_string(random() % 20);
+      std::vector<NamedStep> steps(random() % 4, {Kind::sprite, "hero", 1});
+      if (!steps.empty() && random() % 5 == 0) steps[random() % steps.size()].kind = Kind(7);
+      auto call = [&, action = random() % 5](Assets& to) {
+        if (action == 0) to.add_sprite(name, name, 0, 0, 1, 1);
+        if (action == 1) to.add_sound(name, name, 1);
+        if (action == 2) to.add_animation(name, steps);
+        if (action == 3) to = Assets(std::move(to));
+        if (action == 4) to.bake();
+      };
+
+      if (throws_after(random() % 6, [&] { call(assets); })) {
+        throws++;
+      } else {
+        call(expected);
+      }
+      CHECK(block_or_message(assets) == block_or_message(expected));
+    }
+  }
+
+  CHECK(throws > 1000);
+}
+
 static void does_not_refuse_an_animation_that_was_never_added() {
   const Bytes hero = baked_bytes(just_the_hero());
   for (long allowed = 0;; allowed++) {
@@ -1040,5 +1073,6 @@ int main() {
   limits_take_no_more_memory_than_the_block();
   refuses_a_block_with_no_memory_left();
   refuses_assets_with_no_memory_left();
+  a_call_that_throws_has_no_effect_on_a_later_bake();
   does_not_refuse_an_animation_that_was_never_added();
 }
