@@ -79,7 +79,7 @@ class [[gnu::visibility("default")]] Block {
 };
 
 // Assets that are waiting to be baked. They may be added in any order, and their texts are copied.
-// One that's added again just as it was is baked once.
+// One that's added again just as it was is baked once. An add that throws has no effect on any bake.
 class [[gnu::visibility("default")]] Assets {
  public:
   Assets() = default;
@@ -99,11 +99,12 @@ class [[gnu::visibility("default")]] Assets {
   }
 
   void add_animation(std::string_view name, const std::vector<NamedStep>& steps) {
+    decltype(steps_of_unknown_kind_) unknown;
     auto& kept = steps_.emplace_back();
     for (const NamedStep& step : steps) {
       // A baked_Kind is narrower than a Kind, so the library can't be shown this step.
       if (step.kind > Kind::animation) {
-        steps_of_unknown_kind_.emplace(name, kept.size());
+        unknown.emplace(name, kept.size());
         break;
       }
 
@@ -112,6 +113,7 @@ class [[gnu::visibility("default")]] Assets {
 
     baked_StepSlice slice{kept.data(), kept.size()};
     assets_.push_back({keep(name), {.kind = baked_Content_animation, .animation = slice}});
+    steps_of_unknown_kind_.merge(unknown);  // This can't throw, so it comes after all that can.
   }
 
   // Refuses assets whose block `verify` would refuse under these limits. They don't change its bytes.
