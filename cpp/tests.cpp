@@ -974,7 +974,10 @@ void* operator new(size_t size) {
 }
 // If these are inlined, gcc warns that `free` doesn't match `new`.
 [[gnu::noinline]] void operator delete(void* memory) noexcept { std::free(memory); }
-[[gnu::noinline]] void operator delete(void* memory, size_t) noexcept { std::free(memory); }
+[[gnu::noinline]] void operator delete(void* memory, size_t size) noexcept {
+  if (memory) explicit_bzero(memory, size);  // The sanitizer doesn't see the library's own reads.
+  std::free(memory);
+}
 
 static bool throws_after(long allowed, auto call) {
   news_left = allowed;
@@ -1038,6 +1041,17 @@ static void does_not_refuse_an_animation_that_was_never_added() {
   }
 }
 
+static void keeps_its_assets_if_a_move_throws() {
+  const std::string hero = block_or_message(just_the_hero());
+  for (long allowed = 0;; allowed++) {
+    Assets from = just_the_hero();
+    std::optional<Assets> to;
+    throws_after(allowed, [&] { to.emplace(std::move(from)); });
+    CHECK(block_or_message(to ? *to : from) == hero);
+    if (to) return;
+  }
+}
+
 int main() {
   baked_use_allocator(&scarce_allocator);
   reads_a_baked_block_in_place();
@@ -1073,6 +1087,7 @@ int main() {
   limits_take_no_more_memory_than_the_block();
   refuses_a_block_with_no_memory_left();
   refuses_assets_with_no_memory_left();
+  keeps_its_assets_if_a_move_throws();
   a_call_that_throws_has_no_effect_on_a_later_bake();
   does_not_refuse_an_animation_that_was_never_added();
 }
