@@ -17,7 +17,7 @@ None.
 11. A baked animation has the steps that its author made. Each names what its target said when the step was made.
 12. A limit is either applied as it was given or refused.
 13. A `Table` never reads outside its block, whatever record it's given. Following an offset takes constant time, and a copy of one of its records works as the original does.
-14. An add that throws has no effect on any later bake.
+14. An add that throws has no effect on any later bake, and nor does a move of `Assets` that throws.
 
 ## Other rules
 - A sprite is a rectangle of an image file, a sound is a file and a volume, and an animation is a list of steps. A step shows a sprite, starts a sound or plays another animation, and then waits.

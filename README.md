@@ -157,7 +157,7 @@ The claims are in baked.stet and proved.stet, and the one about messages is in s
 
 ## What's checked at run time
 - `bake` still verifies each block before it returns it, though that's proved to pass.
-- If the library runs out of memory, the C++ `bake` returns an error, and `escaped` gives nothing. The C++ `verify` needs none to approve a block that's given alone. If it has none to judge the limits or to name a bad field, it refuses the block with the path `memory`. What the headers allocate themselves, such as a message's `std::string`, comes from `new`, and so may throw `std::bad_alloc`.
+- If the library runs out of memory, the C++ `bake` returns an error, and `escaped` gives nothing. The C++ `verify` needs none to approve a block that's given alone. If it has none to judge the limits or to name a bad field, it refuses the block with the path `memory`. What the headers allocate themselves, such as a message's `std::string`, comes from `new`, and so may throw `std::bad_alloc`. An add that throws has no effect on any later bake.
 - The C++ `bake` refuses a step whose `Kind` isn't one of the three, ahead of any limit.
 - The C++ `verify` checks that the block's address is aligned.
 - The C++ `verify` and `bake` check that each limit is in range, so the proofs only speak of limits that are.
@@ -176,6 +176,7 @@ The claims are in baked.stet and proved.stet, and the one about messages is in s
 - That a limit is applied as given or refused, and that a floating-point number doesn't compile. Each limit is tried with eleven integer types around every power of two, set in six ways.
 - That a `Block` gives just the bytes that it owns, through 10,000 random bakes, moves, swaps and drops.
 - That the C++ `bake` and `verify` return, and leak nothing, whichever of the library's allocations fails.
+- That an add, a bake or a move of `Assets` that throws has no effect on a later bake. It's tried on 6,000 drawn calls, with `new` set to throw at a drawn allocation.
 - That the time grows in proportion to a block's size. cpp/scale.cpp makes five shapes of table 100 times as large, and fails if baking, or verifying with limits or without, then takes over 15 times as long for each byte. It measured these, on one core:
 
 | Assets | Block | Bake | Verify | Verify with limits |

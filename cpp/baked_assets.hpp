@@ -84,7 +84,8 @@ class [[gnu::visibility("default")]] Assets {
  public:
   Assets() = default;
   // There's no copy, since the records point into texts_ and steps_.
-  Assets(Assets&&) = default;
+  // Making a deque can throw, so they're all made before anything is taken from `other`.
+  Assets(Assets&& other) : Assets() { *this = std::move(other); }
   Assets& operator=(Assets&&) = default;
 
   void add_sprite(std::string_view name, std::string_view image, detail::Number x, detail::Number y,
