@@ -28,6 +28,7 @@ class Number {
  public:
   Number() = default;
   constexpr Number(uint32_t number) : number_(number) {}
+  // C++ won't chain a class's own conversion with the one above.
   template <Whole T> requires std::is_class_v<T>
   constexpr Number(const T& number) : number_(number) {}
   template <std::convertible_to<uint32_t> T> requires(!Whole<T>)

@@ -7,10 +7,10 @@ using namespace baked;
 
 // Adds an animation that repeats these steps 2^64 times.
 static void add_marathon(Assets& assets, const std::string& name, std::vector<NamedStep> steps) {
-  std::deque<std::string> levels;
   for (int level = 0; level < 64; level++) {
-    assets.add_animation(levels.emplace_back(name + std::to_string(level)), steps);
-    steps.assign(2, {Kind::animation, levels.back(), 0});
+    const std::string inner = name + std::to_string(level);
+    assets.add_animation(inner, steps);
+    steps.assign(2, {Kind::animation, inner, 0});
   }
 
   assets.add_animation(name, steps);
