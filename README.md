@@ -45,7 +45,7 @@ Every name, file and target is copied when you give it, so it may be a literal, 
 
 A floating-point number doesn't compile, as a limit or as any number of an asset or a step, so round it first. An asset's whole numbers, including a step's wait, are converted as C++ converts them to `uint32_t`. So an x of -1 is 4,294,967,295, and one of 5,000,000,000 is 705,032,704.
 
-A limit is never converted in that way. It may have any integer type, and is refused if it's out of range. But unsigned arithmetic that has already wrapped can't be caught: if `budget` is a `uint32_t` of 1000 and `spent` one of 1001, `budget - spent` is a good limit of 4,294,967,295. So work out a limit in a signed type.
+A limit is never converted in that way. It may have any integer type, and is refused if it's out of range. But unsigned arithmetic that has already wrapped can't be caught: if `budget` is a `uint32_t` of 1000 and `spent` one of 1001, `budget - spent` is a good limit of 4,294,967,295. So work out a limit in a signed type. Each limit is a `std::optional`, whose number reads back as an `int64_t`.
 
 ## Adding an asset again
 You can build one table from several lists that share assets. A repeat is an asset with the same name, kind, fields and steps as an earlier one. Baking skips it with no message, with limits or without. It takes no room in the block, and doesn't count toward the 4 GiB.

@@ -1,4 +1,5 @@
 # Reviews
+The ticket "Stop five slips from giving a wrong table or a crash" settled points 1 and 6 of the first review, and points 1, 2, 4 and 6 of the second. The others stay as they are.
 
 ## 2027-01-07, of 19a80ba
 **No bug was found.** All of this used the C++ headers. The library was built as README.md says, except for the largest block, which used test/hosts.sh's build.
