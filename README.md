@@ -177,7 +177,7 @@ The claims are in baked.stet and proved.stet, and the one about messages is in s
 - That a `Block` gives just the bytes that it owns, through 10,000 random bakes, moves, swaps and drops.
 - That the C++ `bake` and `verify` return, and leak nothing, whichever of the library's allocations fails.
 - That an add, a bake or a move of `Assets` that throws has no effect on a later bake. It's tried on 6,000 drawn calls, with `new` set to throw at a drawn allocation.
-- That the time grows in proportion to a block's size. cpp/scale.cpp makes five shapes of table 100 times as large, and fails if baking, or verifying with limits or without, then takes over 15 times as long for each byte. It measured these, on one core:
+- That the time grows in proportion to a block's size. test/cpp/scale.cpp makes five shapes of table 100 times as large, and fails if baking, or verifying with limits or without, then takes over 15 times as long for each byte. It measured these, on one core:
 
 | Assets | Block | Bake | Verify | Verify with limits |
 |-|-:|-:|-:|-:|
@@ -186,4 +186,4 @@ The claims are in baked.stet and proved.stet, and the one about messages is in s
 | 1,000,000 animations, each inside the last | 72 MB | 0.9 s | 25 ms | 62 ms |
 | The largest block, of 358 million steps | 4.3 GB | 14 s | 1.4 s | 2.6 s |
 
-The last row takes 8 GB of memory, so the tests leave it out. To run it, use `sh test/hosts.sh` and then `dist/test/scale --largest`.
+The last row takes 8 GB of memory, so the tests leave it out. To run it, use `sh test/scale.sh --largest`.

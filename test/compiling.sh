@@ -2,8 +2,8 @@
 # Checks what a C++ caller can and can't compile.
 set -eu
 
-out=dist/compiling
-stet build --lib c baked.stet -o $out
+out=dist/test/compiling
+. test/cpp/build.sh
 
 # Takes a statement, and a pattern for the error that the compiler has to refuse it with.
 does_not_compile() {

@@ -1,7 +1,5 @@
 // Writes a good block to standard output, with animations that are too long to play.
-#include <iostream>
-
-#include "baked_assets.hpp"
+#include "write_block.hpp"
 
 using namespace baked;
 
@@ -30,7 +28,5 @@ int main() {
   assets.add_animation("longest", std::vector<NamedStep>(100'000, {Kind::sprite, "dot", 1}));
   assets.add_animation("flat", std::vector<NamedStep>(100'001, {Kind::sprite, "dot", 1}));
 
-  Block block = std::get<Block>(assets.bake());
-  std::cout.write(reinterpret_cast<const char*>(block.bytes().data()), std::ssize(block.bytes()));
-  return std::cout.flush() ? 0 : 1;
+  return write_block(assets);
 }

@@ -1,7 +1,5 @@
 // Writes a good block to standard output, with names and files that could garble a timeline.
-#include <iostream>
-
-#include "baked_assets.hpp"
+#include "write_block.hpp"
 
 using namespace baked;
 
@@ -14,7 +12,5 @@ int main() {
   assets.add_sound("bell", "音\a\x7f\".ogg", 1);
   assets.add_animation("ring", {{Kind::sprite, "\"é\"", 5}, {Kind::sound, "bell", 0}});
 
-  Block block = std::get<Block>(assets.bake());
-  std::cout.write(reinterpret_cast<const char*>(block.bytes().data()), std::ssize(block.bytes()));
-  return std::cout.flush() ? 0 : 1;
+  return write_block(assets);
 }
