@@ -890,6 +890,9 @@ static void baking_survives_running_out_of_memory() {
   bake_with_scarce_memory(good, {.steps = 0, .plain_files = true});
 
   // Between them, these have every fault but that of being too large.
+  Assets twins;
+  for (int volume : {0, 1}) twins.add_sound("twin", "", volume);
+  bake_with_scarce_memory(twins);
   for (const std::string& name : {"new"s, "hero"s, "bad\xff"s, std::string(100'000, 'n')}) {
     Assets misfiled = sample();
     misfiled.add_sound(name, "\xff", 1);
@@ -905,18 +908,23 @@ static void baking_survives_running_out_of_memory() {
 }
 
 // A good block is approved with no memory at all, and a bad one is refused however little there is.
+static void verify_with_scarce_memory(const Bytes& block) {
+  auto answer = [&] {
+    auto verdict = verify(block);
+    auto* bad = std::get_if<BadField>(&verdict);
+    return bad ? bad->path + ": " + bad->message : "approved";
+  };
+  long needed = allocations_needed(answer, "memory: memory ran out while naming the bad field");
+  CHECK(needed == 0 || answer() != "approved");
+}
+
 static void verifying_survives_running_out_of_memory() {
+  verify_with_scarce_memory({});
   const Bytes original = baked_bytes(sample());
   for (size_t bit = 0; bit < original.size() * 8; bit++) {
     Bytes block = original;
     block[bit / 8] ^= std::byte{1} << bit % 8;
-    auto answer = [&] {
-      auto verdict = verify(block);
-      auto* bad = std::get_if<BadField>(&verdict);
-      return bad ? bad->path + ": " + bad->message : "approved";
-    };
-    long needed = allocations_needed(answer, "memory: memory ran out while naming the bad field");
-    CHECK(needed == 0 || answer() != "approved");
+    verify_with_scarce_memory(block);
   }
 }
 
@@ -946,23 +954,6 @@ static void limits_take_no_more_memory_than_the_block() {
     bytes_asked_for = 0;
     CHECK(verdict_under(block, just_enough) == "approved" && bytes_asked_for <= block.size());
   }
-}
-
-static void refuses_a_block_with_no_memory_left() {
-  allocations_left = 0;
-  auto verdict = verify({});
-  allocations_left = -1;
-  CHECK(std::holds_alternative<BadField>(verdict));
-}
-
-// One allocation is enough to find the fault, which leaves none for its message.
-static void refuses_assets_with_no_memory_left() {
-  Assets assets;
-  for (int i = 0; i < 2; i++) assets.add_sound("twin", "", i);
-  allocations_left = 1;
-  auto result = assets.bake();
-  allocations_left = -1;
-  CHECK(std::holds_alternative<BadAssets>(result));
 }
 
 // Set to a number of calls of `new`, after which the next one throws.
@@ -1085,8 +1076,6 @@ int main() {
   verifying_survives_running_out_of_memory();
   verifying_under_limits_survives_running_out_of_memory();
   limits_take_no_more_memory_than_the_block();
-  refuses_a_block_with_no_memory_left();
-  refuses_assets_with_no_memory_left();
   keeps_its_assets_if_a_move_throws();
   a_call_that_throws_has_no_effect_on_a_later_bake();
   does_not_refuse_an_animation_that_was_never_added();
