@@ -10,8 +10,18 @@
 
 #include "baked_assets.hpp"
 
+struct Test { const char* name; void (*run)(); };
+inline std::vector<Test> all_tests;
+
+// Begins a test, and adds it to those that `main` runs.
+#define TEST(name)                                                                 \
+  static void name();                                                              \
+  static const bool name##_is_listed = (all_tests.push_back({#name, name}), true); \
+  static void name()
+
 #define CHECK(condition) \
-  ((condition) ? void() : (std::fprintf(stderr, "line %d: %s\n", __LINE__, #condition), std::abort()))
+  ((condition) ? void()  \
+               : (std::fprintf(stderr, "%s:%d: %s\n", __FILE__, __LINE__, #condition), std::abort()))
 
 using namespace baked;
 using namespace std::literals;
@@ -28,16 +38,26 @@ static Assets sample() {
   return assets;
 }
 
+// A block's bytes, or else the refusal's message.
+using Outcome = std::variant<Bytes, std::string>;
+
+static Outcome outcome(const Assets& assets, const Limits& limits = {}) {
+  const auto result = assets.bake(limits);
+  if (auto* bad = std::get_if<BadAssets>(&result)) return bad->message;
+  const auto bytes = std::get<Block>(result).bytes();
+  return Bytes(bytes.begin(), bytes.end());
+}
+
+// Each of these stops the tests if the outcome is the other one.
 static Bytes baked_bytes(const Assets& assets, const Limits& limits = {}) {
-  Block block = std::get<Block>(assets.bake(limits));
-  return {block.bytes().begin(), block.bytes().end()};
+  return std::get<Bytes>(outcome(assets, limits));
 }
 
 static std::string refusal(const Assets& assets, const Limits& limits = {}) {
-  return std::get<BadAssets>(assets.bake(limits)).message;
+  return std::get<std::string>(outcome(assets, limits));
 }
 
-static void reads_a_baked_block_in_place() {
+TEST(reads_a_baked_block_in_place) {
   Block block = std::get<Block>(sample().bake());
   Table table = std::get<Table>(verify(block.bytes()));
   const Sprite* hero = table.find<Sprite>("hero");
@@ -54,7 +74,7 @@ static void reads_a_baked_block_in_place() {
   CHECK(!std::get<Table>(verify(empty)).find<Sprite>(""));
 }
 
-static void refuses_bad_assets() {
+TEST(refuses_bad_assets) {
   Assets cyclic = sample(), misnamed = sample(), misfiled = sample();
   cyclic.add_animation("loop", {{Kind::sprite, "hero", 1}, {Kind::animation, "loop", 1}});
   CHECK(refusal(cyclic) == "step 1 of \"loop\" makes that animation contain itself");
@@ -65,7 +85,7 @@ static void refuses_bad_assets() {
 }
 
 // The C interface has one byte for a kind, so 256, 257 and 258 could pass for the real ones.
-static void refuses_a_step_of_an_unknown_kind() {
+TEST(refuses_a_step_of_an_unknown_kind) {
   for (uint32_t kind : {3u, 7u, 255u, 256u, 257u, 258u, 0x1'0000u, 0x8000'0000u, 0xffff'ffffu}) {
     for (auto target : {"hero", "thud", "walk", "nothing"}) {
       Assets assets = sample();
@@ -104,7 +124,7 @@ static std::string refusal_of_a_step(std::string_view name, Kind kind, std::stri
   return refusal(assets);
 }
 
-static void a_name_cannot_cut_or_garble_a_message() {
+TEST(a_name_cannot_cut_or_garble_a_message) {
   CHECK(refusal_of_a_sprite("he\0ro"sv) == R"(the name "he\x00ro" isn't UTF-8, or has a zero byte)");
   CHECK(refusal_of_a_sprite("\xc3\xa9\xe2\x82\x41\xff") ==
         R"(the name "é\xe2\x82A\xff" isn't UTF-8, or has a zero byte)");
@@ -127,7 +147,7 @@ static const std::pair<std::string_view, std::string_view> pieces[] = {
 };
 constexpr size_t storable_pieces = 9;
 
-static void every_message_escapes_any_name() {
+TEST(every_message_escapes_any_name) {
   std::mt19937 random(1);
   for (int round = 0; round < 2000; round++) {
     std::string name, shown;
@@ -165,7 +185,7 @@ static void every_message_escapes_any_name() {
   }
 }
 
-static void a_table_gives_each_text_as_it_is_stored() {
+TEST(a_table_gives_each_text_as_it_is_stored) {
   const auto name = "a\n\x1b[2J"sv;
   Assets assets;
   assets.add_sprite(name, "../x.png", 0, 0, 1, 1);
@@ -177,7 +197,7 @@ static void a_table_gives_each_text_as_it_is_stored() {
 }
 
 // No proof sees the headers, so this sends every bit of every number through them and back.
-static void passes_every_field_unchanged() {
+TEST(passes_every_field_unchanged) {
   for (int bit = 0; bit < 32; bit++) {
     auto number = [&](int field) { return std::rotl(1u, bit + field); };
     const std::string image(bit * 10, 'i'), file(bit * 3000, 'f');
@@ -204,7 +224,7 @@ static void passes_every_field_unchanged() {
   }
 }
 
-static void refuses_an_empty_or_misaligned_block() {
+TEST(refuses_an_empty_or_misaligned_block) {
   CHECK(std::get<BadField>(verify({})).path == "header.magic");
   Bytes shifted = baked_bytes(sample());
   shifted.insert(shifted.begin(), 2, std::byte{0});
@@ -236,7 +256,7 @@ static std::string verdict_under(const Bytes& block, const Limits& limits) {
   return bad->message;
 }
 
-static void verifies_under_each_limit() {
+TEST(verifies_under_each_limit) {
   const Bytes block = baked_bytes(the_walk());
   CHECK(std::get<Table>(verify(block, just_enough)).find<Sprite>("right")->x == 16);
   for (const auto& [limits, message] : std::initializer_list<std::pair<Limits, std::string_view>>{
@@ -264,7 +284,7 @@ static void verifies_under_each_limit() {
   CHECK(verdict_under(damaged, {.width = 0}) == "index[4].kind isn't a kind of asset");
 }
 
-static void bakes_under_limits() {
+TEST(bakes_under_limits) {
   Assets assets = the_walk();
   CHECK(baked_bytes(assets, just_enough) == baked_bytes(assets));
   CHECK(refusal(assets, {.volume = 79, .depth = 0}) ==
@@ -282,7 +302,7 @@ static void check_out_of_range(const Assets& assets, const Limits& limits, const
   CHECK(std::get<BadField>(verify(block, limits)).path == path);
 }
 
-static void refuses_a_duration_limit_that_is_out_of_range() {
+TEST(refuses_a_duration_limit_that_is_out_of_range) {
   const int budget = 1000, spent = 1001;
   check_out_of_range(the_walk(), {.duration = budget - spent}, "limits.duration");
   check_out_of_range(the_walk(), {.duration = 5'000'000'000}, "limits.duration");
@@ -298,7 +318,7 @@ static void refuses_a_duration_limit_that_is_out_of_range() {
   CHECK(verdict_under(block, {.duration = std::nullopt}) == "approved");
 }
 
-static void a_bad_limit_comes_after_other_refusals_and_ahead_of_a_field_that_is_over() {
+TEST(a_bad_limit_comes_after_other_refusals_and_ahead_of_a_field_that_is_over) {
   const Limits limits{.volume = 79, .steps = 4'294'967'296, .duration = -1};
   check_out_of_range(the_walk(), limits, "limits.steps");
   check_out_of_range(Assets(), limits, "limits.steps");
@@ -368,7 +388,7 @@ template <class T> static void check_limits_of() {
 
 enum Budget : int64_t {};
 
-static void a_limit_is_applied_as_given_or_refused() {
+TEST(a_limit_is_applied_as_given_or_refused) {
   check_limits_of<int8_t>(), check_limits_of<uint8_t>();
   check_limits_of<int16_t>(), check_limits_of<uint16_t>();
   check_limits_of<int32_t>(), check_limits_of<uint32_t>();
@@ -377,7 +397,7 @@ static void a_limit_is_applied_as_given_or_refused() {
   check_limits_of<Budget>();
 }
 
-static void reports_the_first_of_several_bad_limits() {
+TEST(reports_the_first_of_several_bad_limits) {
   for (unsigned bad = 1; bad < 64; bad++) {
     Limits limits;
     for (int i = 0; i < 6; i++) limits.*number_limits[i].second = (bad >> i & 1) ? -1 : 0;
@@ -424,7 +444,7 @@ static_assert(taken_everywhere<Budget, Setting<int>, Setting<uint64_t>>);
 static_assert(taken_nowhere<float, double, long double>);
 static_assert(taken_nowhere<Setting<float>, Setting<double>>);
 
-static void an_assets_whole_numbers_wrap() {
+TEST(an_assets_whole_numbers_wrap) {
   int minus_one = -1;
   int64_t too_large = 5'000'000'000;
   Assets assets;
@@ -438,7 +458,7 @@ static void an_assets_whole_numbers_wrap() {
   CHECK(table.steps(table.animations()[0])[0].hold_ms == 4'294'967'295);
 }
 
-static void skips_a_repeat() {
+TEST(skips_a_repeat) {
   const Bytes once = baked_bytes(the_walk());
   Assets assets = the_walk();
   assets.add_sound("step", "step.ogg", 80);
@@ -463,7 +483,7 @@ static std::string refusal_of_two(const std::vector<NamedStep>& a, const std::ve
 }
 
 // The library isn't shown such a step, so it may take the animation for a repeat.
-static void skipping_a_repeat_hides_no_step_of_an_unknown_kind() {
+TEST(skipping_a_repeat_hides_no_step_of_an_unknown_kind) {
   const std::vector<NamedStep> odd{{Kind(7), "", 0}}, other{{Kind::sprite, "p", 0}};
   const auto message = R"(step 0 of "z" isn't for a sprite, a sound or an animation)";
   CHECK(refusal_of_two(odd, odd) == message);
@@ -490,7 +510,7 @@ static void (*const ways_to_add_a_step[])(std::vector<NamedStep>&, const std::st
 };
 
 // Every text comes from one variable, which is overwritten or freed as soon as it has been given.
-static void bakes_what_each_text_said_when_it_was_given() {
+TEST(bakes_what_each_text_said_when_it_was_given) {
   auto name = [](size_t n) { return std::string(1 + n * 5, 'a' + n); };
   std::mt19937 random(1);
   for (int round = 0; round < 300; round++) {
@@ -528,7 +548,7 @@ static Bytes the_run(const std::vector<NamedStep>& steps) {
   return baked_bytes(assets);
 }
 
-static void bakes_steps_that_were_made_in_a_loop() {
+TEST(bakes_steps_that_were_made_in_a_loop) {
   const Bytes block = the_run(
       {{Kind::sprite, "frame0", 100}, {Kind::sprite, "frame1", 100}, {Kind::sprite, "frame2", 100}});
   Table table = std::get<Table>(verify(block));
@@ -600,7 +620,7 @@ static bool has_the_hero(const std::variant<Table, BadField>& verdict) {
   return hero && table.text(hero->image) == "sheet.png";
 }
 
-static void borrows_bytes_that_are_kept_in_a_variable() {
+TEST(borrows_bytes_that_are_kept_in_a_variable) {
   Block block = std::get<Block>(just_the_hero().bake());
   Bytes loaded = baked_bytes(just_the_hero());
   std::vector<char> kept(loaded.size());
@@ -615,7 +635,7 @@ static void borrows_bytes_that_are_kept_in_a_variable() {
   CHECK(index.data() + index.size() == loaded.data() + loaded.size());
 }
 
-static void a_block_that_was_moved_from_gives_no_bytes() {
+TEST(a_block_that_was_moved_from_gives_no_bytes) {
   Block a = std::get<Block>(just_the_hero().bake());
   const std::byte* address = a.bytes().data();
   auto earlier = verify(a.bytes());
@@ -624,7 +644,7 @@ static void a_block_that_was_moved_from_gives_no_bytes() {
   CHECK(b.bytes().size() == 140 && b.bytes().data() == address && has_the_hero(earlier));
 }
 
-static void a_block_that_was_assigned_from_gives_no_bytes() {
+TEST(a_block_that_was_assigned_from_gives_no_bytes) {
   Block a = std::get<Block>(just_the_hero().bake()), b = std::get<Block>(Assets().bake());
   CHECK(b.bytes().size() == 68);
   b = std::move(a);
@@ -633,7 +653,7 @@ static void a_block_that_was_assigned_from_gives_no_bytes() {
 
 // Bakes, moves, swaps and drops a few Blocks, each sometimes with itself, and tracks what each should
 // own. The address sanitizer reports any bytes that are freed early, or never.
-static void each_block_gives_just_the_bytes_that_it_owns() {
+TEST(each_block_gives_just_the_bytes_that_it_owns) {
   struct Owned { const std::byte* address = nullptr; Bytes bytes; };
   std::array<std::unique_ptr<Block>, 4> blocks;
   std::array<Owned, 4> owned;
@@ -674,7 +694,7 @@ static bool is_empty_c_string(std::string_view text) {
   return text.empty() && text.data() && text.data()[0] == 0;
 }
 
-static void does_not_follow_another_tables_offsets() {
+TEST(does_not_follow_another_tables_offsets) {
   const Bytes hero_block = baked_bytes(just_the_hero()), walk_block = baked_bytes(the_walk());
   const Table hero = std::get<Table>(verify(hero_block)), walk = std::get<Table>(verify(walk_block));
   const auto file = walk.find<Sound>("step")->file, name = walk.find<Sprite>("right")->name;
@@ -688,7 +708,7 @@ static void does_not_follow_another_tables_offsets() {
   CHECK(image.bytes == 68 && hero.text(image) == "hero");
 }
 
-static void follows_a_copy_of_its_own_record_unless_it_was_changed() {
+TEST(follows_a_copy_of_its_own_record_unless_it_was_changed) {
   const Bytes block = baked_bytes(the_walk());
   const Table table = std::get<Table>(verify(block));
   const Animation stride = *table.find<Animation>("stride");
@@ -765,7 +785,7 @@ static void check_every_offset(const Assets& assets) {
   }
 }
 
-static void follows_just_the_offsets_of_its_own_records() {
+TEST(follows_just_the_offsets_of_its_own_records) {
   for (const Assets& assets :
        {Assets(), just_the_hero(), the_walk(), the_walk(just_the_hero()), sample()}) {
     check_every_offset(assets);
@@ -828,7 +848,7 @@ static void whatever_is_approved_can_be_read(const Bytes& original, unsigned see
   CHECK(approved > 1000);
 }
 
-static void works_on_several_threads_at_once() {
+TEST(works_on_several_threads_at_once) {
   const Assets assets = sample();
   const Bytes original = baked_bytes(assets);
   std::vector<std::jthread> threads;
@@ -858,30 +878,23 @@ static const baked_Allocator scarce_allocator{
 
 // Has memory run out at each of a call's allocations in turn, and returns how many it needs. Until
 // it gives its usual answer, it has to give `shortage`. The address sanitizer reports any leak.
-static long allocations_needed(auto call, std::string_view shortage) {
-  const std::string usual = call();
+static long allocations_needed(auto call, const auto& shortage) {
+  const auto usual = call();
   for (long allowed = 0;; allowed++) {
     allocations_left = allowed;
-    const std::string answer = call();
+    const auto answer = call();
     const long unused = std::exchange(allocations_left, -1);
     if (answer == usual) return allowed;
     CHECK(answer == shortage && unused == 0);
   }
 }
 
-static std::string block_or_message(const Assets& assets, const Limits& limits = {}) {
-  auto result = assets.bake(limits);
-  if (auto* bad = std::get_if<BadAssets>(&result)) return bad->message;
-  auto bytes = std::get<Block>(result).bytes();
-  return std::string(reinterpret_cast<const char*>(bytes.data()), bytes.size());
-}
-
 static void bake_with_scarce_memory(const Assets& assets, const Limits& limits = {}) {
-  auto bake = [&] { return block_or_message(assets, limits); };
-  CHECK(allocations_needed(bake, "baking stopped: Memory") > 0);
+  auto bake = [&] { return outcome(assets, limits); };
+  CHECK(allocations_needed(bake, Outcome("baking stopped: Memory")) > 0);
 }
 
-static void baking_survives_running_out_of_memory() {
+TEST(baking_survives_running_out_of_memory) {
   Assets good = sample();
   for (int i = 0; i < 5000; i++) good.add_sound(std::to_string(i), "x.ogg", 1);
   bake_with_scarce_memory(good);
@@ -918,7 +931,7 @@ static void verify_with_scarce_memory(const Bytes& block) {
   CHECK(needed == 0 || answer() != "approved");
 }
 
-static void verifying_survives_running_out_of_memory() {
+TEST(verifying_survives_running_out_of_memory) {
   verify_with_scarce_memory({});
   const Bytes original = baked_bytes(sample());
   for (size_t bit = 0; bit < original.size() * 8; bit++) {
@@ -928,7 +941,7 @@ static void verifying_survives_running_out_of_memory() {
   }
 }
 
-static void verifying_under_limits_survives_running_out_of_memory() {
+TEST(verifying_under_limits_survives_running_out_of_memory) {
   const Bytes block = baked_bytes(the_walk());
   const auto shortage = "memory ran out while judging the limits";
   CHECK(allocations_needed([&] { return verdict_under(block, just_enough); }, shortage) == 2);
@@ -946,7 +959,7 @@ static void verifying_under_limits_survives_running_out_of_memory() {
 }
 
 // Empty animations with short names have the most to keep for each byte.
-static void limits_take_no_more_memory_than_the_block() {
+TEST(limits_take_no_more_memory_than_the_block) {
   for (int count : {0, 1, 2, 5, 33, 1025, 70'000}) {
     Assets assets;
     for (int i = 0; i < count; i++) assets.add_animation(std::to_string(i), {});
@@ -984,7 +997,7 @@ static bool throws_after(long allowed, auto call) {
 
 // Makes drawn calls that throw at a drawn allocation, and compares each later bake with that of
 // assets that were only given the calls that returned.
-static void a_call_that_throws_has_no_effect_on_a_later_bake() {
+TEST(a_call_that_throws_has_no_effect_on_a_later_bake) {
   std::mt19937 random(1);
   int throws = 0;
   for (int round = 0; round < 200; round++) {
@@ -1006,14 +1019,14 @@ static void a_call_that_throws_has_no_effect_on_a_later_bake() {
       } else {
         call(expected);
       }
-      CHECK(block_or_message(assets) == block_or_message(expected));
+      CHECK(outcome(assets) == outcome(expected));
     }
   }
 
   CHECK(throws > 1000);
 }
 
-static void does_not_refuse_an_animation_that_was_never_added() {
+TEST(does_not_refuse_an_animation_that_was_never_added) {
   const Bytes hero = baked_bytes(just_the_hero());
   for (long allowed = 0;; allowed++) {
     Assets assets = just_the_hero();
@@ -1032,51 +1045,21 @@ static void does_not_refuse_an_animation_that_was_never_added() {
   }
 }
 
-static void keeps_its_assets_if_a_move_throws() {
-  const std::string hero = block_or_message(just_the_hero());
+TEST(keeps_its_assets_if_a_move_throws) {
+  const Outcome hero = outcome(just_the_hero());
   for (long allowed = 0;; allowed++) {
     Assets from = just_the_hero();
     std::optional<Assets> to;
     throws_after(allowed, [&] { to.emplace(std::move(from)); });
-    CHECK(block_or_message(to ? *to : from) == hero);
+    CHECK(outcome(to ? *to : from) == hero);
     if (to) return;
   }
 }
 
 int main() {
   baked_use_allocator(&scarce_allocator);
-  reads_a_baked_block_in_place();
-  refuses_bad_assets();
-  refuses_a_step_of_an_unknown_kind();
-  a_name_cannot_cut_or_garble_a_message();
-  every_message_escapes_any_name();
-  a_table_gives_each_text_as_it_is_stored();
-  passes_every_field_unchanged();
-  refuses_an_empty_or_misaligned_block();
-  verifies_under_each_limit();
-  bakes_under_limits();
-  a_limit_is_applied_as_given_or_refused();
-  reports_the_first_of_several_bad_limits();
-  refuses_a_duration_limit_that_is_out_of_range();
-  a_bad_limit_comes_after_other_refusals_and_ahead_of_a_field_that_is_over();
-  an_assets_whole_numbers_wrap();
-  skips_a_repeat();
-  skipping_a_repeat_hides_no_step_of_an_unknown_kind();
-  bakes_what_each_text_said_when_it_was_given();
-  bakes_steps_that_were_made_in_a_loop();
-  borrows_bytes_that_are_kept_in_a_variable();
-  each_block_gives_just_the_bytes_that_it_owns();
-  a_block_that_was_moved_from_gives_no_bytes();
-  a_block_that_was_assigned_from_gives_no_bytes();
-  follows_just_the_offsets_of_its_own_records();
-  does_not_follow_another_tables_offsets();
-  follows_a_copy_of_its_own_record_unless_it_was_changed();
-  works_on_several_threads_at_once();
-  baking_survives_running_out_of_memory();
-  verifying_survives_running_out_of_memory();
-  verifying_under_limits_survives_running_out_of_memory();
-  limits_take_no_more_memory_than_the_block();
-  keeps_its_assets_if_a_move_throws();
-  a_call_that_throws_has_no_effect_on_a_later_bake();
-  does_not_refuse_an_animation_that_was_never_added();
+  for (const Test& test : all_tests) {
+    std::fprintf(stderr, "%s\n", test.name);  // So a sanitizer's report follows its test's name.
+    test.run();
+  }
 }
