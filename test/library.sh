@@ -5,5 +5,7 @@ set -eu
 out=dist/test/library
 . test/cpp/build.sh
 
-compile test/cpp/tests.cpp -O1 -g -fsanitize=address,undefined -fno-sanitize-recover=all
+# These are compiled as one file, since the headers take seconds for each that includes them.
+printf '#include "%s"\n' test/cpp/*_tests.cpp test/cpp/main.cpp > $out/tests.cpp
+compile $out/tests.cpp -I. -O1 -g -fsanitize=address,undefined -fno-sanitize-recover=all
 $out/tests
