@@ -18,13 +18,17 @@ plays() {
   diff - $out/timeline.txt
 }
 
-# Takes a file, an animation and the message that the demo has to fail with.
-play_fails() {
-  status=0
-  timeout 20 $out/demo play "$1" "$2" 2> $out/refusal.txt || status=$?
-  test $status = 1
-  echo "$3" | diff - $out/refusal.txt >&2
+# Takes the exit status and the message that the demo has to fail with, and then its arguments.
+fails() {
+  expected=$1 message=$2 status=0
+  shift 2
+  timeout 20 $out/demo "$@" 2> $out/refusal.txt || status=$?
+  test $status = $expected
+  echo "$message" | diff - $out/refusal.txt >&2
 }
+
+# Takes a file, an animation and the message.
+play_fails() { fails 1 "$3" play "$1" "$2"; }
 
 # It plays its sample, from a file or a pipe.
 plays $out/sample.bin walk <<END
@@ -37,6 +41,13 @@ plays $out/sample.bin walk <<END
 END
 cat $out/sample.bin | $out/demo play /dev/stdin walk | diff $out/timeline.txt -
 
+# It says what it can't do.
+fails 2 "usage: demo bake FILE
+       demo play FILE ANIMATION"
+fails 1 "can't write the file" bake $out/missing/sample.bin
+play_fails $out/missing.bin walk "can't read the file"
+play_fails $out walk "can't read the file"
+play_fails $out/sample.bin left "there's no animation with that name"
 play_fails $out/sample.bin walk "can't write the timeline" > /dev/full
 
 # It refuses a damaged block. In this one, the first step of stride points into a sprite's middle.
@@ -44,6 +55,8 @@ cp $out/sample.bin $out/damaged.bin
 printf '\300' | dd of=$out/damaged.bin bs=1 seek=276 conv=notrunc status=none
 play_fails $out/damaged.bin walk \
   "refused: animations[0].steps[0].target doesn't point to a record of the right kind"
+: > $out/empty.bin
+play_fails $out/empty.bin walk "refused: header.magic is cut off by the end of the block"
 
 # It reads a file of up to 16 MiB.
 most=16777216

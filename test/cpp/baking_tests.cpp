@@ -65,3 +65,36 @@ TEST(skipping_a_repeat_hides_no_step_of_an_unknown_kind) {
   CHECK(refusal_of_two(other, odd) == R"(two assets are named "z")");
   CHECK(refusal_of_two(odd, other) == R"(two assets are named "z")");
 }
+
+TEST(animations_that_differ_only_from_an_unknown_kind_on_do_not_clash) {
+  CHECK(refusal_of_two({{Kind(7), "", 0}, {Kind::sprite, "p", 0}},
+                       {{Kind(9), "", 0}, {Kind::sound, "q", 0}}) ==
+        R"(step 0 of "z" isn't for a sprite, a sound or an animation)");
+}
+
+TEST(another_fault_comes_ahead_of_an_unknown_kind_unless_it_is_in_a_later_step) {
+  const NamedStep gone{Kind::sprite, "gone", 0}, odd{Kind(7), "", 0};
+  Assets before, after, elsewhere;
+  before.add_animation("z", {gone, odd});
+  CHECK(refusal(before) == R"(step 0 of "z" names an asset that doesn't exist)");
+  after.add_animation("z", {odd, gone});
+  CHECK(refusal(after) == R"(step 0 of "z" isn't for a sprite, a sound or an animation)");
+  elsewhere.add_animation("a", {odd});
+  elsewhere.add_animation("z", {{Kind::animation, "z", 0}});
+  CHECK(refusal(elsewhere, {.steps = -1}) == R"(step 0 of "z" makes that animation contain itself)");
+}
+
+TEST(an_animation_with_a_step_of_an_unknown_kind_can_still_be_named_by_a_step) {
+  Assets assets;
+  assets.add_animation("a", {{Kind::animation, "z", 0}});
+  assets.add_animation("z", {{Kind(7), "", 0}});
+  CHECK(refusal(assets) == R"(step 0 of "z" isn't for a sprite, a sound or an animation)");
+}
+
+TEST(a_move_takes_a_step_of_an_unknown_kind_with_it) {
+  Assets from;
+  from.add_animation("z", {{Kind(7), "", 0}});
+  const Assets to = std::move(from);
+  CHECK(refusal(to) == R"(step 0 of "z" isn't for a sprite, a sound or an animation)");
+  CHECK(baked_bytes(from) == baked_bytes(Assets()));
+}

@@ -149,3 +149,28 @@ TEST(reports_the_first_of_several_bad_limits) {
     check_out_of_range(the_walk(), limits, "limits." + number_limits[std::countr_zero(bad)].first);
   }
 }
+
+TEST(a_limit_reads_back_as_it_was_given) {
+  Limits limits{.duration = 5'000'000'000};
+  CHECK(*limits.duration == 5'000'000'000);
+
+  const Bytes block = baked_bytes(the_walk());
+  limits.duration = 500;
+  limits.duration = *limits.duration - 1;
+  CHECK(*limits.duration == 499);
+  CHECK(verdict_under(block, limits) ==
+        "animations[1].steps[1].hold_ms goes over the duration limit of 499");
+
+  // This has wrapped before the library sees it.
+  const uint32_t budget = 1000, spent = 1001;
+  CHECK(verdict_under(block, {.duration = budget - spent}) == "approved");
+}
+
+TEST(no_limit_bounds_the_length_of_a_text) {
+  const Limits limits{.width = 4096, .height = 4096, .volume = 100, .depth = 8, .steps = 10'000,
+                      .duration = 60'000, .plain_files = true};
+  Assets assets;
+  assets.add_sound("s", std::string(1'000'000, 'f'), 100);
+  const Bytes block = baked_bytes(assets, limits);
+  CHECK(block.size() == 1'000'116 && verdict_under(block, limits) == "approved");
+}

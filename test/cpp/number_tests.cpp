@@ -81,3 +81,25 @@ TEST(an_assets_whole_numbers_wrap) {
   CHECK(table.sounds()[0].volume == 705'032'704);
   CHECK(table.steps(table.animations()[0])[0].hold_ms == 4'294'967'295);
 }
+
+TEST(a_wait_does_arithmetic_as_a_uint32_does) {
+  NamedStep worked{Kind::sprite, "p", 100}, wrapped{Kind::sprite, "p", 0};
+  worked.hold_ms += 20;
+  worked.hold_ms *= 3;
+  worked.hold_ms -= 10;
+  worked.hold_ms /= 4;
+  wrapped.hold_ms -= 1;
+#pragma GCC diagnostic push
+#pragma GCC diagnostic ignored "-Wmissing-field-initializers"
+  const NamedStep left_out{Kind::sprite, "p"};
+#pragma GCC diagnostic pop
+
+  Assets assets;
+  assets.add_sprite("p", "p.png", 0, 0, 1, 1);
+  assets.add_animation("a", {worked, wrapped, left_out});
+  const Bytes block = baked_bytes(assets);
+  const Table table = std::get<Table>(verify(block));
+  const auto steps = table.steps(table.animations()[0]);
+  CHECK(block.size() == 204 && steps.size() == 3);
+  CHECK(steps[0].hold_ms == 87 && steps[1].hold_ms == 4'294'967'295 && steps[2].hold_ms == 0);
+}

@@ -113,3 +113,12 @@ TEST(each_block_gives_just_the_bytes_that_it_owns) {
     }
   }
 }
+
+TEST(a_block_outlives_its_assets_and_their_later_bakes) {
+  auto assets = std::make_unique<Assets>(the_walk());
+  const Block first = std::get<Block>(assets->bake());
+  assets->add_sound("Step", "step.ogg", 80);
+  CHECK(baked_bytes(*assets).size() == 432);
+  assets.reset();
+  CHECK(first.bytes().size() == 392 && std::ranges::equal(first.bytes(), baked_bytes(the_walk())));
+}

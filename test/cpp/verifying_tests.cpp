@@ -85,3 +85,12 @@ TEST(works_on_several_threads_at_once) {
     });
   }
 }
+
+TEST(a_damaged_number_is_approved_unless_it_breaks_a_limit) {
+  Bytes block = baked_bytes(the_walk());
+  block[283] ^= std::byte{0x80};
+  const Table table = std::get<Table>(verify(block));
+  CHECK(table.steps(*table.find<Animation>("stride"))[0].hold_ms == 2'147'483'768);
+  CHECK(verdict_under(block, {.duration = 60'000}) ==
+        "animations[0].steps[0].hold_ms goes over the duration limit of 60000");
+}
