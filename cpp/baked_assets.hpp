@@ -87,7 +87,14 @@ class [[gnu::visibility("default")]] Assets {
   // There's no copy, since the records point into texts_ and steps_.
   // Making a deque can throw, so they're all made before anything is taken from `other`.
   Assets(Assets&& other) : Assets() { *this = std::move(other); }
-  Assets& operator=(Assets&&) = default;
+  Assets& operator=(Assets&& other) noexcept {
+    texts_ = std::move(other.texts_);
+    steps_ = std::move(other.steps_);
+    assets_ = std::move(other.assets_);
+    unknown_step_ = other.unknown_step_;
+    other.unknown_step_.reset();  // A move wouldn't empty it.
+    return *this;
+  }
 
   void add_sprite(std::string_view name, std::string_view image, detail::Number x, detail::Number y,
                   detail::Number width, detail::Number height) {
@@ -101,69 +108,86 @@ class [[gnu::visibility("default")]] Assets {
   }
 
   void add_animation(std::string_view name, const std::vector<NamedStep>& steps) {
-    decltype(steps_of_unknown_kind_) unknown;
-    auto& kept = steps_.emplace_back();
-    for (const NamedStep& step : steps) {
-      // A baked_Kind is narrower than a Kind, so the library can't be shown this step.
-      if (step.kind > Kind::animation) {
-        unknown.emplace(name, kept.size());
-        break;
-      }
-
-      kept.push_back({static_cast<baked_Kind>(step.kind), keep(step.target), step.hold_ms});
-    }
-
-    baked_StepSlice slice{kept.data(), kept.size()};
-    assets_.push_back({keep(name), {.kind = baked_Content_animation, .animation = slice}});
-    steps_of_unknown_kind_.merge(unknown);  // This can't throw, so it comes after all that can.
+    // A baked_Kind is narrower than a Kind, so the library only gets the steps before an unknown one.
+    const auto unknown = std::ranges::find_if(steps, is_of_unknown_kind);
+    const baked_StepSlice known = keep(std::span(steps.begin(), unknown));
+    const std::string_view kept_name = texts_.emplace_back(name);
+    assets_.push_back({detail::to_bytes(kept_name), {.kind = baked_Content_animation, .animation = known}});
+    if (unknown != steps.end()) note_unknown_step({kept_name, known.size});
   }
 
-  // Refuses assets whose block `verify` would refuse under these limits. They don't change its bytes.
+  // Bakes a block, whose bytes don't depend on the limits. A refusal is for the first of these:
+  // 1. A fault in the assets, such as a clash of names or a cycle.
+  // 2. A step of an unknown kind.
+  // 3. A limit that's out of range.
+  // 4. A field that's over a limit, which is the one that `verify` would name.
   std::variant<Block, BadAssets> bake(const Limits& limits = {}) const {
-    // With a heap of its own, a call that runs out of memory returns, and leaks nothing.
-    detail::Heap heap(new baked_Heap{});
-    baked_U8ListOrBadAssets result;
-
-    // A step of an unknown kind and a limit that's out of range are refused below. They come ahead of
-    // any field that's over a limit, so the library is then given no limits.
+    // The library finds 1 and 4. If there's a 2 or a 3, it's asked only for 1.
     auto bad_limit = detail::check_ranges(limits);
-    const bool is_refused_below = !steps_of_unknown_kind_.empty() || bad_limit;
-    const baked_Limits given = detail::for_library(is_refused_below ? Limits{} : limits);
-    const baked_AssetSlice assets{assets_.data(), assets_.size()};
-    if (baked_try_bake_under(heap.get(), assets, &given, &result) != baked_RETURNED) return stopped();
+    if (!unknown_step_ && !bad_limit) return bake_under(detail::for_library(limits));
 
-    if (result.kind != baked_U8ListOrBadAssets_ok) {
-      auto message = detail::describe(baked_try_BadAssets_message, &result.failed);
-      return message ? BadAssets{std::move(*message)} : stopped();
-    }
-
-    if (!steps_of_unknown_kind_.empty()) {
-      const auto& [animation, step] = *steps_of_unknown_kind_.begin();
-      auto name = escaped(animation);
-      if (!name) return stopped();
-      return BadAssets{"step " + std::to_string(step) + " of \"" + *name +
-                       "\" isn't for a sprite, a sound or an animation"};
-    }
-
-    if (bad_limit) return BadAssets{std::move(bad_limit->message)};
-    return Block(std::move(heap), result.ok);
+    if (auto fault = find_fault()) return std::move(*fault);
+    if (unknown_step_) return refuse_unknown_step(*unknown_step_);
+    return BadAssets{std::move(bad_limit->message)};
   }
 
  private:
+  // An animation's name, and the position of one of its steps.
+  using StepPlace = std::pair<std::string_view, size_t>;
+
+  static bool is_of_unknown_kind(const NamedStep& step) { return step.kind > Kind::animation; }
+
+  // This keeps the least, so the order of the adds doesn't matter.
+  void note_unknown_step(StepPlace place) noexcept {
+    if (!unknown_step_ || place < *unknown_step_) unknown_step_ = place;
+  }
+
+  static BadAssets refuse_unknown_step(StepPlace place) {
+    const auto& [animation, position] = place;
+    auto name = escaped(animation);
+    if (!name) return stopped();
+    return {"step " + std::to_string(position) + " of \"" + *name +
+            "\" isn't for a sprite, a sound or an animation"};
+  }
+
   static BadAssets stopped() { return {std::string("baking stopped: ") + baked_stopped()}; }
 
-  baked_Bytes keep(std::string_view text) {
-    const std::string& kept = texts_.emplace_back(text);
-    return {reinterpret_cast<const uint8_t*>(kept.data()), kept.size()};
+  std::variant<Block, BadAssets> bake_under(const baked_Limits& limits) const {
+    // With a heap of its own, a call that runs out of memory returns, and leaks nothing.
+    detail::Heap heap(new baked_Heap{});
+    baked_U8ListOrBadAssets result;
+    const baked_AssetSlice assets{assets_.data(), assets_.size()};
+    if (baked_try_bake_under(heap.get(), assets, &limits, &result) != baked_RETURNED) return stopped();
+    if (result.kind == baked_U8ListOrBadAssets_ok) return Block(std::move(heap), result.ok);
+    auto message = detail::describe(baked_try_BadAssets_message, &result.failed);
+    return message ? BadAssets{std::move(*message)} : stopped();
+  }
+
+  // What the library refuses even with no limits.
+  std::optional<BadAssets> find_fault() const {
+    auto result = bake_under(baked_Limits{});
+    if (auto* bad = std::get_if<BadAssets>(&result)) return std::move(*bad);
+    return std::nullopt;
+  }
+
+  baked_Bytes keep(std::string_view text) { return detail::to_bytes(texts_.emplace_back(text)); }
+
+  baked_StepSlice keep(std::span<const NamedStep> steps) {
+    auto& kept = steps_.emplace_back();
+    kept.reserve(steps.size());
+    for (const NamedStep& step : steps) {
+      kept.push_back({static_cast<baked_Kind>(step.kind), keep(step.target), step.hold_ms});
+    }
+
+    return {kept.data(), kept.size()};
   }
 
   // A deque's items stay where they are as it grows.
   std::deque<std::string> texts_;
   std::deque<std::vector<baked_Step>> steps_;
   std::vector<baked_Asset> assets_;
-  // Each is an animation's name and a step's position. They're sorted, so the one that's reported
-  // doesn't depend on the order in which the assets were added.
-  std::set<std::pair<std::string, size_t>> steps_of_unknown_kind_;
+  // The step of an unknown kind that `bake` names, if there's any.
+  std::optional<StepPlace> unknown_step_;
 };
 
 }  // namespace baked

@@ -171,6 +171,12 @@ class Table {
 };
 
 namespace detail {
+inline baked_Bytes to_bytes(std::span<const std::byte> bytes) {
+  return {reinterpret_cast<const uint8_t*>(bytes.data()), bytes.size()};
+}
+
+inline baked_Bytes to_bytes(std::string_view text) { return to_bytes(std::as_bytes(std::span(text))); }
+
 // Puts a value into words with one of the baked_try_ functions, or gives nothing if the library
 // runs out of memory. Their plain forms would abort the game.
 std::optional<std::string> describe(auto try_text, auto value) {
@@ -229,8 +235,7 @@ struct TemporaryOwnerInBraces { template <TemporaryOwner T> TemporaryOwnerInBrac
 // Writes a name or a file as bake's messages do, so that it's valid UTF-8 with no control character.
 // Gives nothing if the library runs out of memory.
 inline std::optional<std::string> escaped(std::string_view text) {
-  baked_Bytes bytes{reinterpret_cast<const uint8_t*>(text.data()), text.size()};
-  return detail::describe(baked_try_escaped, bytes);
+  return detail::describe(baked_try_escaped, detail::to_bytes(text));
 }
 
 // Approves a block, or names its first bad field. The bytes have to be at a multiple of 4, as any
@@ -238,7 +243,7 @@ inline std::optional<std::string> escaped(std::string_view text) {
 // could change it after it's approved.
 inline std::variant<Table, BadField> verify(std::span<const std::byte> block) {
   if (auto bad = detail::check_address(block)) return std::move(*bad);
-  auto verdict = baked_verify({reinterpret_cast<const uint8_t*>(block.data()), block.size()});
+  auto verdict = baked_verify(detail::to_bytes(block));
   if (verdict.kind == baked_NothingOrBadField_ok) return Table(block.data());
   return detail::describe_field(baked_try_BadField_path, baked_try_BadField_message, &verdict.failed);
 }
@@ -255,7 +260,7 @@ inline std::variant<Table, BadField> verify(std::span<const std::byte> block, co
 
   // A heap would take a kilobyte even for a smaller block. This call leaks nothing without one, since
   // it holds no other memory when it asks for some.
-  const baked_Bytes bytes{reinterpret_cast<const uint8_t*>(block.data()), block.size()};
+  const baked_Bytes bytes = detail::to_bytes(block);
   const baked_Limits given = detail::for_library(limits);
   baked_NothingOrBadFieldOrBreach verdict;
   if (baked_try_verify_under(nullptr, bytes, &given, &verdict) != baked_RETURNED) {

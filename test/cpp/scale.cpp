@@ -11,6 +11,7 @@
 #include "baked_assets.hpp"
 
 using namespace baked;
+using detail::to_bytes;
 
 // A large table is this many times a small one, so quadratic work would take this many times as long
 // for each byte. Sorting and cache misses have been seen to make that about 3.
@@ -173,19 +174,15 @@ static void check_a_million_repeats() {
   check(block.bytes().size() == 108, "a million repeats take no room");
 }
 
-static baked_Bytes bytes(const std::string& text) {
-  return {reinterpret_cast<const uint8_t*>(text.data()), text.size()};
-}
-
 // This calls the C interface, so that the repeats can share one list of steps. Stored each time,
 // those would take 4.32 GB.
 static void check_repeats_past_the_largest_block() {
   const std::string sound = "s", animation = "a";
-  std::vector<baked_Step> steps(36'000, {baked_Kind_sound, bytes(sound), 0});
+  std::vector<baked_Step> steps(36'000, {baked_Kind_sound, to_bytes(sound), 0});
   std::vector<baked_Asset> assets(
       10'000,
-      {bytes(animation), {.kind = baked_Content_animation, .animation = {steps.data(), steps.size()}}});
-  assets.push_back({bytes(sound), {.kind = baked_Content_sound, .sound = {bytes(sound), 1}}});
+      {to_bytes(animation), {.kind = baked_Content_animation, .animation = {steps.data(), steps.size()}}});
+  assets.push_back({to_bytes(sound), {.kind = baked_Content_sound, .sound = {to_bytes(sound), 1}}});
   auto result = baked_bake({assets.data(), assets.size()});
   check(result.kind == baked_U8ListOrBadAssets_ok && result.ok.size == 140 + 12 * steps.size(),
         "repeats don't count toward the 4 GiB");
@@ -198,16 +195,16 @@ static void time_largest_block() {
   const size_t largest = 0xffff'fffc, count = 1000, each = (largest - 41'000) / 12 / count;
   const std::string sound = "s";
   std::string file(largest - 112 - count * (40 + each * 12) - 1, 'f');
-  std::vector<baked_Step> steps(each, {baked_Kind_sound, bytes(sound), 0});
+  std::vector<baked_Step> steps(each, {baked_Kind_sound, to_bytes(sound), 0});
   std::vector<std::string> names;
   for (size_t n = 0; n < count; n++) names.push_back(name("move", n));
 
   auto bake = [&](int times_added = 1) {
     std::vector<baked_Asset> assets{
-        {bytes(sound), {.kind = baked_Content_sound, .sound = {bytes(file), 1}}}};
+        {to_bytes(sound), {.kind = baked_Content_sound, .sound = {to_bytes(file), 1}}}};
     for (const auto& text : names) {
       assets.insert(assets.end(), times_added,
-          {bytes(text), {.kind = baked_Content_animation, .animation = {steps.data(), each}}});
+          {to_bytes(text), {.kind = baked_Content_animation, .animation = {steps.data(), each}}});
     }
     const baked_Limits limits = detail::for_library(generous);
     return baked_bake_under({assets.data(), assets.size()}, &limits);
