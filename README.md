@@ -38,7 +38,7 @@ This builds the library and cpp/demo.cpp, which bakes a file, loads one of up to
     dist/demo bake dist/sample.bin
     dist/demo play dist/sample.bin walk
 
-The two headers in cpp/ wrap `baked_bake_under`, `baked_verify`, `baked_verify_under` and `baked_escaped`, from the generated baked.h. These calls may run on any thread, and keep no state.
+The headers in cpp/ wrap `baked_bake_under`, `baked_verify`, `baked_verify_under` and `baked_escaped`, from the generated baked.h. These calls may run on any thread, and keep no state.
 
 ## Texts and numbers
 Every name, file and target is copied when you give it, so it may be a literal, a string or a view, and may change or go afterward. A step copies its target when the step is made.

@@ -1,10 +1,9 @@
 // Collects assets, and bakes them into a block. Needs C++20.
 #pragma once
 
-#include <concepts>
 #include <deque>
 #include <memory>
-#include <set>
+#include <set>  // Nothing here uses this, but a game may count on getting it.
 #include <utility>
 #include <vector>
 
@@ -16,38 +15,9 @@ static_assert(uint32_t(Kind::sprite) == baked_Kind_sprite);
 static_assert(uint32_t(Kind::sound) == baked_Kind_sound);
 static_assert(uint32_t(Kind::animation) == baked_Kind_animation);
 
-namespace detail {
-// A step's own copy of an asset's name. Unlike a plain string, it takes a view with no cast.
-struct Name : std::string {
-  using std::string::string;
-  template <std::convertible_to<std::string_view> T> Name(const T& text) : std::string(text) {}
-};
-
-// A number of an asset or a step. It's converted as a uint32_t would be, but only from a whole one.
-class Number {
- public:
-  Number() = default;
-  constexpr Number(uint32_t number) : number_(number) {}
-  // C++ won't chain a class's own conversion with the one above.
-  template <Whole T> requires std::is_class_v<T>
-  constexpr Number(const T& number) : number_(number) {}
-  template <std::convertible_to<uint32_t> T> requires(!Whole<T>)
-  Number(const T&) = delete;  // Round it first.
-  constexpr operator uint32_t() const { return number_; }
-
-  template <Whole T> Number& operator+=(T other) { return *this = number_ + other; }
-  template <Whole T> Number& operator-=(T other) { return *this = number_ - other; }
-  template <Whole T> Number& operator*=(T other) { return *this = number_ * other; }
-  template <Whole T> Number& operator/=(T other) { return *this = number_ / other; }
-
- private:
-  uint32_t number_ = 0;
-};
-}  // namespace detail
-
 // One step of an animation. It shows a sprite, starts a sound or plays another animation, and then
 // waits for hold_ms.
-struct NamedStep { Kind kind; detail::Name target; detail::Number hold_ms; };
+struct NamedStep { Kind kind; detail::Name target; detail::AssetNumber hold_ms; };
 
 // Why some assets couldn't be baked.
 struct BadAssets { std::string message; };
@@ -96,13 +66,13 @@ class [[gnu::visibility("default")]] Assets {
     return *this;
   }
 
-  void add_sprite(std::string_view name, std::string_view image, detail::Number x, detail::Number y,
-                  detail::Number width, detail::Number height) {
+  void add_sprite(std::string_view name, std::string_view image, detail::AssetNumber x,
+                  detail::AssetNumber y, detail::AssetNumber width, detail::AssetNumber height) {
     baked_Sprite sprite{.image = keep(image), .x = x, .y = y, .width = width, .height = height};
     assets_.push_back({keep(name), {.kind = baked_Content_sprite, .sprite = sprite}});
   }
 
-  void add_sound(std::string_view name, std::string_view file, detail::Number volume) {
+  void add_sound(std::string_view name, std::string_view file, detail::AssetNumber volume) {
     baked_Sound sound{.file = keep(file), .volume = volume};
     assets_.push_back({keep(name), {.kind = baked_Content_sound, .sound = sound}});
   }
@@ -123,8 +93,9 @@ class [[gnu::visibility("default")]] Assets {
   // 4. A field that's over a limit, which is the one that `verify` would name.
   std::variant<Block, BadAssets> bake(const Limits& limits = {}) const {
     // The library finds 1 and 4. If there's a 2 or a 3, it's asked only for 1.
-    auto bad_limit = detail::check_ranges(limits);
-    if (!unknown_step_ && !bad_limit) return bake_under(detail::for_library(limits));
+    auto converted = detail::to_limits(limits);
+    auto* bad_limit = std::get_if<BadField>(&converted);
+    if (!unknown_step_ && !bad_limit) return bake_under(std::get<baked_Limits>(converted));
 
     if (auto fault = find_fault()) return std::move(*fault);
     if (unknown_step_) return refuse_unknown_step(*unknown_step_);

@@ -16,6 +16,7 @@
 #include <variant>
 
 #include "baked.h"
+#include "baked_arguments.hpp"
 
 namespace baked {
 
@@ -73,34 +74,15 @@ static_assert(sizeof(IndexEntry) == 12);
 // with it.
 struct BadField { std::string path, message; };
 
-namespace detail {
-// An integer of any width, or something that converts to one. A floating-point number has no `~`.
-template <class T>
-concept Whole = std::is_convertible_v<const T&, uint32_t> && requires(const T& number) { ~+number; };
-
-// A limit's number as it was given, so that one that's out of range can be refused. One that doesn't
-// fit even here is kept as the nearest that does, which is out of range too.
-class Bound {
- public:
-  template <Whole T> constexpr Bound(const T& number) {
-    if (__builtin_add_overflow(+number, 0, &number_)) number_ = +number > 0 ? INT64_MAX : INT64_MIN;
-  }
-  constexpr operator int64_t() const { return number_; }
-
- private:
-  int64_t number_ = 0;
-};
-}  // namespace detail
-
 // What a game asks of a block beyond its form. A limit that's left out allows anything, and a value
 // that equals its limit passes. Each takes any integer, and is refused when it's used if that isn't
 // from 0 to 4,294,967,295. README.md defines each.
 struct Limits {
   // These bound a sprite's x + width, and its y + height.
-  std::optional<detail::Bound> width{}, height{};
-  std::optional<detail::Bound> volume{};
+  std::optional<detail::LimitNumber> width{}, height{};
+  std::optional<detail::LimitNumber> volume{};
   // These bound one playing of an animation, with all that it plays. A duration is in milliseconds.
-  std::optional<detail::Bound> depth{}, steps{}, duration{};
+  std::optional<detail::LimitNumber> depth{}, steps{}, duration{};
   bool plain_files = false;
 };
 
@@ -200,36 +182,28 @@ inline std::optional<BadField> check_address(std::span<const std::byte> block) {
   return BadField{"address", "address of the block isn't a multiple of 4"};
 }
 
-// Names the first limit that's out of range.
-inline std::optional<BadField> check_ranges(const Limits& limits) {
-  for (const auto& [name, most] : {std::pair{"width", limits.width}, {"height", limits.height},
-                                   {"volume", limits.volume}, {"depth", limits.depth},
-                                   {"steps", limits.steps}, {"duration", limits.duration}}) {
-    if (!most || std::in_range<uint32_t, int64_t>(*most)) continue;
-    const std::string path = std::string("limits.") + name;
-    return BadField{path, path + " isn't from 0 to 4294967295"};
+// Gives the limits as the library takes them, or else names the first that's out of range.
+inline std::variant<baked_Limits, BadField> to_limits(const Limits& limits) {
+  struct Conversion { const char* name; const std::optional<LimitNumber>& from; baked_U32OrNone& to; };
+  baked_Limits given{};
+  given.plain_files = limits.plain_files;
+  for (const auto& [name, from, to] : {Conversion{"width", limits.width, given.width},
+                                       {"height", limits.height, given.height},
+                                       {"volume", limits.volume, given.volume},
+                                       {"depth", limits.depth, given.depth},
+                                       {"steps", limits.steps, given.steps},
+                                       {"duration", limits.duration, given.duration}}) {
+    if (!from) continue;
+    if (!std::in_range<uint32_t, int64_t>(*from)) {
+      const std::string path = std::string("limits.") + name;
+      return BadField{path, path + " isn't from 0 to 4294967295"};
+    }
+
+    to = {.is_some = true, .value = static_cast<uint32_t>(*from)};
   }
 
-  return std::nullopt;
+  return given;
 }
-
-// The limits have to have passed check_ranges.
-inline baked_Limits for_library(const Limits& limits) {
-  auto given = [](std::optional<Bound> most) {
-    return baked_U32OrNone{most.has_value(), static_cast<uint32_t>(most.value_or(0))};
-  };
-  return {.width = given(limits.width), .height = given(limits.height),
-          .volume = given(limits.volume), .depth = given(limits.depth),
-          .steps = given(limits.steps), .duration = given(limits.duration),
-          .plain_files = limits.plain_files};
-}
-
-// An argument that may take its bytes with it when the statement ends. That's any temporary but a
-// span, or another type that says that it only borrows.
-template <class T>
-concept TemporaryOwner = !std::is_lvalue_reference_v<T> && !std::ranges::borrowed_range<T>;
-
-struct TemporaryOwnerInBraces { template <TemporaryOwner T> TemporaryOwnerInBraces(T&&); };
 }  // namespace detail
 
 // Writes a name or a file as bake's messages do, so that it's valid UTF-8 with no control character.
@@ -252,7 +226,8 @@ inline std::variant<Table, BadField> verify(std::span<const std::byte> block) {
 // or else the first field that breaks one. This may take memory, though no more than the block's size.
 inline std::variant<Table, BadField> verify(std::span<const std::byte> block, const Limits& limits) {
   if (auto bad = detail::check_address(block)) return std::move(*bad);
-  if (auto bad = detail::check_ranges(limits)) {
+  auto converted = detail::to_limits(limits);
+  if (auto* bad = std::get_if<BadField>(&converted)) {
     auto form = verify(block);
     if (std::holds_alternative<BadField>(form)) return form;
     return std::move(*bad);
@@ -261,7 +236,7 @@ inline std::variant<Table, BadField> verify(std::span<const std::byte> block, co
   // A heap would take a kilobyte even for a smaller block. This call leaks nothing without one, since
   // it holds no other memory when it asks for some.
   const baked_Bytes bytes = detail::to_bytes(block);
-  const baked_Limits given = detail::for_library(limits);
+  const baked_Limits& given = std::get<baked_Limits>(converted);
   baked_NothingOrBadFieldOrBreach verdict;
   if (baked_try_verify_under(nullptr, bytes, &given, &verdict) != baked_RETURNED) {
     return BadField{"memory", "memory ran out while judging the limits"};

@@ -206,7 +206,7 @@ static void time_largest_block() {
       assets.insert(assets.end(), times_added,
           {to_bytes(text), {.kind = baked_Content_animation, .animation = {steps.data(), each}}});
     }
-    const baked_Limits limits = detail::for_library(generous);
+    const auto limits = std::get<baked_Limits>(detail::to_limits(generous));
     return baked_bake_under({assets.data(), assets.size()}, &limits);
   };
 
