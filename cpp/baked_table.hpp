@@ -184,25 +184,24 @@ inline std::optional<BadField> check_address(std::span<const std::byte> block) {
 
 // Gives the limits as the library takes them, or else names the first that's out of range.
 inline std::variant<baked_Limits, BadField> to_limits(const Limits& limits) {
-  struct Conversion { const char* name; const std::optional<LimitNumber>& from; baked_U32OrNone& to; };
-  baked_Limits given{};
-  given.plain_files = limits.plain_files;
-  for (const auto& [name, from, to] : {Conversion{"width", limits.width, given.width},
-                                       {"height", limits.height, given.height},
-                                       {"volume", limits.volume, given.volume},
-                                       {"depth", limits.depth, given.depth},
-                                       {"steps", limits.steps, given.steps},
-                                       {"duration", limits.duration, given.duration}}) {
-    if (!from) continue;
-    if (!std::in_range<uint32_t, int64_t>(*from)) {
-      const std::string path = std::string("limits.") + name;
-      return BadField{path, path + " isn't from 0 to 4294967295"};
-    }
+  const char* first_bad = nullptr;
+  auto convert = [&](const char* name, const std::optional<LimitNumber>& most) {
+    const int64_t number = most.value_or(0);
+    if (!first_bad && !std::in_range<uint32_t>(number)) first_bad = name;
+    return baked_U32OrNone{most.has_value(), static_cast<uint32_t>(number)};
+  };
 
-    to = {.is_some = true, .value = static_cast<uint32_t>(*from)};
-  }
-
-  return given;
+  // What's in braces is worked out in order.
+  const baked_Limits given{.width = convert("width", limits.width),
+                           .height = convert("height", limits.height),
+                           .volume = convert("volume", limits.volume),
+                           .depth = convert("depth", limits.depth),
+                           .steps = convert("steps", limits.steps),
+                           .duration = convert("duration", limits.duration),
+                           .plain_files = limits.plain_files};
+  if (!first_bad) return given;
+  const std::string path = std::string("limits.") + first_bad;
+  return BadField{path, path + " isn't from 0 to 4294967295"};
 }
 }  // namespace detail
 
