@@ -152,6 +152,26 @@ class Table {
   const std::byte* base_;
 };
 
+// Approves a block, or names its first bad field. The bytes have to be at a multiple of 4, as any
+// from `new` or malloc are. Read a player's file into memory of your own, and don't map it, or they
+// could change it after it's approved.
+inline std::variant<Table, BadField> verify(std::span<const std::byte> block);
+
+// Judges the whole block's form in the same way, and then names the first limit that's out of range,
+// or else the first field that breaks one. This may take memory, though no more than the block's size.
+inline std::variant<Table, BadField> verify(std::span<const std::byte> block, const Limits& limits);
+
+// A Table of a temporary's bytes would read freed memory.
+template <detail::TemporaryOwner T>
+void verify(T&&, const Limits& = {}) = delete;                             // Keep the bytes in a variable.
+void verify(detail::TemporaryOwnerInBraces, const Limits& = {}) = delete;  // Keep the bytes in a variable.
+
+// Writes a name or a file as bake's messages do, so that it's valid UTF-8 with no control character.
+// Gives nothing if the library runs out of memory.
+inline std::optional<std::string> escaped(std::string_view text);
+
+// That's all that a game calls. The rest is how those calls reach the library.
+
 namespace detail {
 inline baked_Bytes to_bytes(std::span<const std::byte> bytes) {
   return {reinterpret_cast<const uint8_t*>(bytes.data()), bytes.size()};
@@ -205,15 +225,6 @@ inline std::variant<baked_Limits, BadField> to_limits(const Limits& limits) {
 }
 }  // namespace detail
 
-// Writes a name or a file as bake's messages do, so that it's valid UTF-8 with no control character.
-// Gives nothing if the library runs out of memory.
-inline std::optional<std::string> escaped(std::string_view text) {
-  return detail::describe(baked_try_escaped, detail::to_bytes(text));
-}
-
-// Approves a block, or names its first bad field. The bytes have to be at a multiple of 4, as any
-// from `new` or malloc are. Read a player's file into memory of your own, and don't map it, or they
-// could change it after it's approved.
 inline std::variant<Table, BadField> verify(std::span<const std::byte> block) {
   if (auto bad = detail::check_address(block)) return std::move(*bad);
   auto verdict = baked_verify(detail::to_bytes(block));
@@ -221,8 +232,6 @@ inline std::variant<Table, BadField> verify(std::span<const std::byte> block) {
   return detail::describe_field(baked_try_BadField_path, baked_try_BadField_message, &verdict.failed);
 }
 
-// Judges the whole block's form in the same way, and then names the first limit that's out of range,
-// or else the first field that breaks one. This may take memory, though no more than the block's size.
 inline std::variant<Table, BadField> verify(std::span<const std::byte> block, const Limits& limits) {
   if (auto bad = detail::check_address(block)) return std::move(*bad);
   auto converted = detail::to_limits(limits);
@@ -250,9 +259,8 @@ inline std::variant<Table, BadField> verify(std::span<const std::byte> block, co
   return detail::describe_field(baked_try_BadField_path, baked_try_BadField_message, &bad.BadField);
 }
 
-// A Table of a temporary's bytes would read freed memory.
-template <detail::TemporaryOwner T>
-void verify(T&&, const Limits& = {}) = delete;                             // Keep the bytes in a variable.
-void verify(detail::TemporaryOwnerInBraces, const Limits& = {}) = delete;  // Keep the bytes in a variable.
+inline std::optional<std::string> escaped(std::string_view text) {
+  return detail::describe(baked_try_escaped, detail::to_bytes(text));
+}
 
 }  // namespace baked
