@@ -25,17 +25,17 @@ pub fn bake(assets: [Asset]) -> List<u8> fails BadAssets {
     fails :duplicate_name(name) and rules.is_first_clash(assets, name)
   }
 
-  sorted = in_name_order(assets)
-  proof same_assets_permute(sorted, kept)
+  sorted = one_for_each_name(assets)
+  proof same_members_permute(sorted, kept)
   proof rules_ignore_order(sorted, kept)
   block = lay_out(sorted)
   proof contents_ignore_order(block, sorted, kept)
   block
 }
 
-// Gives each asset once, however often it's repeated. Two that differ can't share a name, since
+// Sorts the assets by name, and drops the repeats. Two that differ can't share a name, since
 // keeping either would make the result depend on the caller's order.
-fn in_name_order(assets: [Asset]) -> List<Asset> fails BadAssets {
+fn one_for_each_name(assets: [Asset]) -> List<Asset> fails BadAssets {
   claim fails == rules.has_clash(assets)
   claim if succeeds { rules.have_same_members(result, assets) }
   claim if succeeds { result.strictly_sorted((a, b) => a.name < b.name) }
@@ -46,6 +46,30 @@ fn in_name_order(assets: [Asset]) -> List<Asset> fails BadAssets {
   var sorted = assets.sorted_by(asset => asset.name)
   prove is_in_name_order(sorted)
   proof clashes_go_by_members(sorted, assets)
+  match shared_names(sorted) {
+    :clash(name) => fail :duplicate_name(name)
+    :only_repeats => {
+      proof only_repeats_are_dropped(sorted)
+      sorted.dedup_by(asset => asset.name)
+    }
+    :all_distinct => {}
+  }
+
+  sorted
+}
+
+// Whether any assets share a name. A clash has the name that's to be refused.
+type SharedNames = all_distinct | only_repeats | clash([u8])
+
+fn shared_names(sorted: [Asset]) -> SharedNames {
+  proved require is_in_name_order(sorted)
+  claim (result is :clash(_)) == rules.has_clash(sorted)
+  claim match result {
+    :all_distinct => sorted.strictly_sorted((a, b) => a.name < b.name)
+    :only_repeats => every k in 1..sorted.size { not clashes_at(sorted, k) }
+    :clash(name) => rules.is_first_clash(sorted, name)
+  }
+
   var has_repeat = false, first_clash: [u8]? = none
   for i in 1..sorted.size {
     // A clash of kinds would have ended the loop.
@@ -61,7 +85,7 @@ fn in_name_order(assets: [Asset]) -> List<Asset> fails BadAssets {
     // This comes ahead of any clash within one kind.
     if sorted[i].kind() != sorted[i - 1].kind() {
       proof first_clash_of_kinds_is_least(sorted, i)
-      fail :duplicate_name(name)
+      return :clash(name)
     }
 
     if sorted[i].content == sorted[i - 1].content {
@@ -72,10 +96,8 @@ fn in_name_order(assets: [Asset]) -> List<Asset> fails BadAssets {
   }
 
   proof first_clash_is_least(sorted, first_clash)
-  if first_clash is some(name) { fail :duplicate_name(name) }
-  proof only_repeats_are_dropped(sorted)
-  if has_repeat { sorted.dedup_by(asset => asset.name) }
-  sorted
+  if first_clash is some(name) { return :clash(name) }
+  if has_repeat { :only_repeats } else { :all_distinct }
 }
 
 // The same assets give identical bytes, or else the same refusal, in any order and with any
@@ -86,8 +108,14 @@ pub proof fn order_and_repeats_are_ignored(a: [Asset], b: [Asset]) {
   claim if bake(a) fails problem { bake(b) fails other and other == problem }
 
   clashes_go_by_members(a, b)
-  if in_name_order(a) returns first {
-    if in_name_order(b) returns second {
+  if one_for_each_name(a) fails :duplicate_name(first) {
+    if one_for_each_name(b) fails :duplicate_name(second) {
+      first_clash_is_unique(a, b, first, second)
+    }
+  }
+
+  if one_for_each_name(a) returns first {
+    if one_for_each_name(b) returns second {
       prove is_permutation(first, second)
       permutation_sorted(first, second, (x, y) => x.name < y.name)
     }

@@ -111,8 +111,17 @@ proof fn clashes_go_by_members(a: [Asset], b: [Asset]) {
   }
 }
 
-proof fn same_assets_permute(a: [Asset], b: [Asset]) {
+proof fn first_clash_is_unique(a: [Asset], b: [Asset], first: [u8], second: [u8]) {
   require rules.have_same_members(a, b)
-  require a.all_distinct(asset => asset), b.all_distinct(asset => asset)
+  require rules.is_first_clash(a, first), rules.is_first_clash(b, second)
+  claim first == second
+
+  clashes_go_by_members(a, b)
+}
+
+proof fn same_members_permute<T: Exact + Equal>(a: [T], b: [T]) {
+  require a.all_distinct(x => x), b.all_distinct(x => x)
+  require every x in a { b.has(x) }
+  require every x in b { a.has(x) }
   claim is_permutation(a, b)
 }

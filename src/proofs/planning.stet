@@ -103,13 +103,6 @@ proof fn order_keeps_counts(assets: [Asset], targets: [List<Size>], order: [Size
   permutation_filter(positions, all, asset => is_of_kind(assets, asset, :animation))
 }
 
-proof fn same_members_permute(a: [Int], b: [Int]) {
-  require a.all_distinct(x => x), b.all_distinct(x => x)
-  require every x in a { b.has(x) }
-  require every x in b { a.has(x) }
-  claim is_permutation(a, b)
-}
-
 proof fn totals_by_position(assets: [Asset], n: Int) {
   require 0 <= n <= assets.size
 
