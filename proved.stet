@@ -3,6 +3,7 @@
 // and the format left out.
 
 import ./baked { bake, bake_under, verify, verify_under }
+import ./src/asset_rules { have_same_members }
 import ./src/assets { Asset }
 import ./src/bad_field { BadField }
 import ./src/baking
@@ -11,20 +12,11 @@ import ./src/format_rules as rules { Part, bytes_for, count, is_record, row, tex
 import ./src/limit_rules { is_first_breach, names_breach }
 import ./src/limits { Breach, Limits }
 
-// The same assets bake to identical bytes in any order, or else are refused in the same way.
-pub proof fn order_is_ignored(a: [Asset], b: [Asset]) {
-  require is_permutation(a, b)
-  claim if bake(a) returns block { bake(b) returns other and other == block }
-  claim if bake(a) fails problem { bake(b) fails other and other == problem }
-
-  baking.order_and_repeats_are_ignored(a, b)
-}
-
-// Adding any of the assets again changes neither the bytes nor the refusal, wherever they're added
-// and however often. So `b` may be `a + a`.
-pub proof fn repeats_are_ignored(a: [Asset], b: [Asset], limits: Limits) {
-  require every asset in a { b.has(asset) }
-  require every asset in b { a.has(asset) }
+// SPEC.md's rule about order: the same assets bake to identical bytes in any order, or else are
+// refused in the same way, with limits or without. That also holds if any of them are added again,
+// wherever and however often, so `b` may be `a + a`.
+pub proof fn order_and_repeats_are_ignored(a: [Asset], b: [Asset], limits: Limits) {
+  require is_permutation(a, b) or have_same_members(a, b)
   claim if bake(a) returns block { bake(b) returns other and other == block }
   claim if bake(a) fails problem { bake(b) fails other and other == problem }
   claim if bake_under(a, limits) returns block {
@@ -365,19 +357,6 @@ pub proof fn baking_and_verifying_agree(assets: [Asset], limits: Limits) {
   }
 
   claim if bake_under(assets, limits) returns block { verify_under(block, limits) succeeds }
-}
-
-pub proof fn order_is_ignored_under_limits(a: [Asset], b: [Asset], limits: Limits) {
-  require is_permutation(a, b)
-  claim if bake_under(a, limits) returns block {
-    bake_under(b, limits) returns other and other == block
-  }
-
-  claim if bake_under(a, limits) fails problem {
-    bake_under(b, limits) fails other and other == problem
-  }
-
-  order_is_ignored(a, b)
 }
 
 // A step that a player took, how many animations it had entered by then, and how long it waited.
