@@ -140,7 +140,7 @@ fn lay_out(assets: [Asset]) -> List<u8> fails BadAssets {
   block
 }
 
-// A number for each table.
+// A number for each table, in the order of Table.all.
 type PerTable = [Int; 7]
 
 // How many records each table needs. Assets may share their steps and texts in memory, so these can
@@ -160,10 +160,13 @@ fn record_counts(assets: [Asset], strings: Strings) -> Counts {
   counts[Int(Table.index)] = assets.size
   spec others = counts
   for i, asset in assets {
-    invariant every k in [0, 1, 5, 6] { counts[k] == others[k] }
-    invariant counts[2] == count_of_kind(assets[..i], :sprite)
-    invariant counts[3] == count_of_kind(assets[..i], :sound)
-    invariant counts[4] == count_of_kind(assets[..i], :animation)
+    invariant every table in [Table.strings, :text, :steps, :index] {
+      counts[Int(table)] == others[Int(table)]
+    }
+
+    invariant counts[Int(Table.sprites)] == count_of_kind(assets[..i], :sprite)
+    invariant counts[Int(Table.sounds)] == count_of_kind(assets[..i], :sound)
+    invariant counts[Int(Table.animations)] == count_of_kind(assets[..i], :animation)
 
     counts[Int(asset.kind().home)] += 1
   }
@@ -192,8 +195,11 @@ fn Directory.of(needed: Counts) -> Directory fails BadAssets {
   Directory { starts, counts, block_size: u32(end) }
 }
 
+inline fn Directory.start(self, table: Table) -> Int { @starts[Int(table)] }
+inline fn Directory.count(self, table: Table) -> Int { @counts[Int(table)] }
+
 fn Directory.offset(self, table: Table, position: Int) -> u32 {
-  u32(@starts[Int(table)] + position * table.record_size)
+  u32(@start(table) + position * table.record_size)
 }
 
 // Returns the offset of each asset's record.
@@ -205,9 +211,9 @@ fn place_assets(assets: [Asset], order: [Size], directory: Directory) -> List<u3
 
   var placed = [0; 7], offsets = List.filled(assets.size, u32(0))
   for place, i in order {
-    invariant placed[2] == rows_before(assets, order, place, :sprite)
-    invariant placed[3] == rows_before(assets, order, place, :sound)
-    invariant placed[4] == rows_before(assets, order, place, :animation)
+    invariant placed[Int(Table.sprites)] == rows_before(assets, order, place, :sprite)
+    invariant placed[Int(Table.sounds)] == rows_before(assets, order, place, :sound)
+    invariant placed[Int(Table.animations)] == rows_before(assets, order, place, :animation)
 
     // No asset comes twice, so those that are placed keep their offsets.
     invariant are_placed(assets, order, directory, offsets, place)
@@ -309,13 +315,13 @@ fn put_header(edit block: List<u8>, directory: Directory) {
     invariant block.size == 12 + 8 * i
     invariant adds(preamble, block, whole => every k in 0..i { has_extent(whole, directory, k) })
 
-    put_fields(edit block, [directory.offset(table, 0), u32(directory.counts[i])])
+    put_fields(edit block, [directory.offset(table, 0), u32(directory.count(table))])
   }
 }
 
 fn put_strings(edit block: List<u8>, plan: Plan) {
   spec count = plan.strings.sorted.size
-  proved require 68 <= plan.directory.starts[1], plan.text_at(count) < 1 << 32, block.size == 68
+  proved require 68 <= plan.directory.start(:text), plan.text_at(count) < 1 << 32, block.size == 68
   claim block.size == 68 + 8 * count
   claim adds(old block, block, whole => every rank in 0..count { has_string(whole, plan, rank) })
   claim never panics
@@ -351,8 +357,8 @@ fn put_padded(edit block: List<u8>, text: [u8]) {
 }
 
 fn put_sprites(edit block: List<u8>, plan: Plan, assets: [Asset]) {
-  proved require plan.is_for(assets), block.size == plan.directory.starts[2]
-  claim block.size == plan.directory.starts[3]
+  proved require plan.is_for(assets), block.size == plan.directory.start(:sprites)
+  claim block.size == plan.directory.start(:sounds)
   claim adds(old block, block, whole => has_records(whole, plan, assets, assets.size, :sprite))
   claim never panics
 
@@ -367,8 +373,8 @@ fn put_sprites(edit block: List<u8>, plan: Plan, assets: [Asset]) {
 }
 
 fn put_sounds(edit block: List<u8>, plan: Plan, assets: [Asset]) {
-  proved require plan.is_for(assets), block.size == plan.directory.starts[3]
-  claim block.size == plan.directory.starts[4]
+  proved require plan.is_for(assets), block.size == plan.directory.start(:sounds)
+  claim block.size == plan.directory.start(:animations)
   claim adds(old block, block, whole => has_records(whole, plan, assets, assets.size, :sound))
   claim never panics
 
@@ -382,8 +388,8 @@ fn put_sounds(edit block: List<u8>, plan: Plan, assets: [Asset]) {
 }
 
 fn put_animations(edit block: List<u8>, plan: Plan, assets: [Asset]) {
-  proved require plan.is_for(assets), block.size == plan.directory.starts[4]
-  claim block.size == plan.directory.starts[5]
+  proved require plan.is_for(assets), block.size == plan.directory.start(:animations)
+  claim block.size == plan.directory.start(:steps)
   claim adds(old block, block, whole => has_records(whole, plan, assets, assets.size, :animation))
   claim never panics
 
@@ -396,7 +402,7 @@ fn put_animations(edit block: List<u8>, plan: Plan, assets: [Asset]) {
     invariant adds(old block, block, whole => has_records(whole, plan, assets, place, :animation))
 
     :animation(steps) = assets[i].content else continue
-    prove steps_so_far + steps.size <= plan.directory.counts[5]
+    prove steps_so_far + steps.size <= plan.directory.count(:steps)
     steps_offset = plan.directory.offset(:steps, steps_so_far)
     put_fields(edit block, [plan.name_offset(i), steps_offset, u32(steps.size)])
     steps_so_far += steps.size
@@ -404,8 +410,8 @@ fn put_animations(edit block: List<u8>, plan: Plan, assets: [Asset]) {
 }
 
 fn put_steps(edit block: List<u8>, plan: Plan, assets: [Asset]) {
-  proved require plan.is_for(assets), block.size == plan.directory.starts[5]
-  claim block.size == plan.directory.starts[6]
+  proved require plan.is_for(assets), block.size == plan.directory.start(:steps)
+  claim block.size == plan.directory.start(:index)
   claim adds(old block, block, whole => has_steps(whole, plan, assets, assets.size))
   claim never panics
 
@@ -427,7 +433,7 @@ fn put_steps(edit block: List<u8>, plan: Plan, assets: [Asset]) {
 }
 
 fn put_index(edit block: List<u8>, plan: Plan, assets: [Asset]) {
-  proved require plan.is_for(assets), block.size == plan.directory.starts[6]
+  proved require plan.is_for(assets), block.size == plan.directory.start(:index)
   claim block.size == plan.directory.block_size
   claim adds(old block, block, whole => every i in 0..assets.size {
     has_entry(whole, plan, assets, i)
@@ -436,7 +442,7 @@ fn put_index(edit block: List<u8>, plan: Plan, assets: [Asset]) {
   claim never panics
 
   for i, asset in assets {
-    invariant block.size == plan.directory.starts[6] + 12 * i
+    invariant block.size == plan.directory.start(:index) + 12 * i
 
     put_fields(edit block, [plan.name_offset(i), u32(Int(asset.kind())), plan.asset_offsets[i]])
   }

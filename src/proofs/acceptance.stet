@@ -9,25 +9,25 @@ spec fn count_of_kind(assets: [Asset], kind: Kind) -> Int {
 }
 
 spec fn are_counts(assets: [Asset], strings: Strings, counts: Counts) -> Bool {
-  counts[0] == strings.sorted.size
-    and counts[1] == strings.sorted.sum(words_of)
-    and counts[2] == count_of_kind(assets, :sprite)
-    and counts[3] == count_of_kind(assets, :sound)
-    and counts[4] == count_of_kind(assets, :animation)
-    and counts[5] == assets.sum(asset => steps_of(asset).size)
-    and counts[6] == assets.size
+  counts[Int(Table.strings)] == strings.sorted.size
+    and counts[Int(Table.text)] == strings.sorted.sum(words_of)
+    and counts[Int(Table.sprites)] == count_of_kind(assets, :sprite)
+    and counts[Int(Table.sounds)] == count_of_kind(assets, :sound)
+    and counts[Int(Table.animations)] == count_of_kind(assets, :animation)
+    and counts[Int(Table.steps)] == assets.sum(asset => steps_of(asset).size)
+    and counts[Int(Table.index)] == assets.size
 }
 
 // Where the first n tables end.
 spec fn tables_end(counts: Counts, n: Int) -> Int {
   68
-    + (if n > 0 { 8 * counts[0] } else { 0 })
-    + (if n > 1 { 4 * counts[1] } else { 0 })
-    + (if n > 2 { 24 * counts[2] } else { 0 })
-    + (if n > 3 { 12 * counts[3] } else { 0 })
-    + (if n > 4 { 12 * counts[4] } else { 0 })
-    + (if n > 5 { 12 * counts[5] } else { 0 })
-    + (if n > 6 { 12 * counts[6] } else { 0 })
+    + (if n > 0 { 8 * counts[Int(Table.strings)] } else { 0 })
+    + (if n > 1 { 4 * counts[Int(Table.text)] } else { 0 })
+    + (if n > 2 { 24 * counts[Int(Table.sprites)] } else { 0 })
+    + (if n > 3 { 12 * counts[Int(Table.sounds)] } else { 0 })
+    + (if n > 4 { 12 * counts[Int(Table.animations)] } else { 0 })
+    + (if n > 5 { 12 * counts[Int(Table.steps)] } else { 0 })
+    + (if n > 6 { 12 * counts[Int(Table.index)] } else { 0 })
 }
 
 spec fn Directory.has_room_for(self, needed: Counts) -> Bool {

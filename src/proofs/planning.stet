@@ -29,30 +29,30 @@ spec fn Directory.row_at(self, assets: [Asset], order: [Size], n: Int, kind: Kin
 
   rows = rows_before(assets, order, n, kind)
   match kind {
-    :sprite => @starts[2] + 24 * rows
-    :sound => @starts[3] + 12 * rows
-    :animation => @starts[4] + 12 * rows
+    :sprite => @start(:sprites) + 24 * rows
+    :sound => @start(:sounds) + 12 * rows
+    :animation => @start(:animations) + 12 * rows
   }
 }
 
 // Whether the tables follow each other, and have just enough room for the assets in this order.
 spec fn Directory.fits(self, assets: [Asset], order: [Size]) -> Bool {
-  @starts[0] == 68
-    and @starts[1] == @starts[0] + 8 * @counts[0]
-    and @starts[2] == @starts[1] + 4 * @counts[1]
-    and @starts[3] == @starts[2] + 24 * @counts[2]
-    and @starts[4] == @starts[3] + 12 * @counts[3]
-    and @starts[5] == @starts[4] + 12 * @counts[4]
-    and @starts[6] == @starts[5] + 12 * @counts[5]
-    and @block_size == @starts[6] + 12 * @counts[6]
-    and @counts[0] >= 0
-    and @counts[1] >= 0
-    and @counts[2] == rows_before(assets, order, order.size, :sprite)
-    and @counts[3] == rows_before(assets, order, order.size, :sound)
-    and @counts[4] == rows_before(assets, order, order.size, :animation)
-    and @counts[5] == steps_before(assets, order, order.size)
-    and @counts[6] == assets.size
-    and @counts[6] == @counts[2] + @counts[3] + @counts[4]
+  @start(:strings) == 68
+    and @start(:text) == @start(:strings) + 8 * @count(:strings)
+    and @start(:sprites) == @start(:text) + 4 * @count(:text)
+    and @start(:sounds) == @start(:sprites) + 24 * @count(:sprites)
+    and @start(:animations) == @start(:sounds) + 12 * @count(:sounds)
+    and @start(:steps) == @start(:animations) + 12 * @count(:animations)
+    and @start(:index) == @start(:steps) + 12 * @count(:steps)
+    and @block_size == @start(:index) + 12 * @count(:index)
+    and @count(:strings) >= 0
+    and @count(:text) >= 0
+    and @count(:sprites) == rows_before(assets, order, order.size, :sprite)
+    and @count(:sounds) == rows_before(assets, order, order.size, :sound)
+    and @count(:animations) == rows_before(assets, order, order.size, :animation)
+    and @count(:steps) == steps_before(assets, order, order.size)
+    and @count(:index) == assets.size
+    and @count(:index) == @count(:sprites) + @count(:sounds) + @count(:animations)
 }
 
 // Whether `offsets` says where the first n assets in this order go.
@@ -78,8 +78,8 @@ spec fn Plan.is_for(self, assets: [Asset]) -> Bool {
     and nesting.are_targets(assets, @targets)
     and nesting.is_inner_first(assets, @targets, @order)
     and @directory.fits(assets, @order)
-    and @directory.counts[0] == @strings.sorted.size
-    and @directory.counts[1] == @strings.sorted.sum(words_of)
+    and @directory.count(:strings) == @strings.sorted.size
+    and @directory.count(:text) == @strings.sorted.sum(words_of)
     and are_placed(assets, @order, @directory, @asset_offsets, @order.size)
 }
 

@@ -23,13 +23,13 @@ proof fn followed_plan_is_well_formed(block: [u8], plan: Plan, assets: [Asset]) 
 
 // Whether a reader of the header finds these tables.
 spec fn has_directory(block: [u8], directory: Directory) -> Bool {
-  has_extent(block, directory, 0)
-    and has_extent(block, directory, 1)
-    and has_extent(block, directory, 2)
-    and has_extent(block, directory, 3)
-    and has_extent(block, directory, 4)
-    and has_extent(block, directory, 5)
-    and has_extent(block, directory, 6)
+  has_extent(block, directory, Int(Table.strings))
+    and has_extent(block, directory, Int(Table.text))
+    and has_extent(block, directory, Int(Table.sprites))
+    and has_extent(block, directory, Int(Table.sounds))
+    and has_extent(block, directory, Int(Table.animations))
+    and has_extent(block, directory, Int(Table.steps))
+    and has_extent(block, directory, Int(Table.index))
 }
 
 proof fn header_is_good(block: [u8], plan: Plan, assets: [Asset]) {

@@ -21,14 +21,14 @@ spec fn Plan.string_at(self, text: [u8]) -> Int { 68 + 8 * @strings.rank(text) }
 spec fn Plan.text_at(self, n: Int) -> Int {
   require 0 <= n <= @strings.sorted.size
 
-  @directory.starts[1] + 4 * @strings.sorted[..n].sum(words_of)
+  @directory.start(:text) + 4 * @strings.sorted[..n].sum(words_of)
 }
 
 // Where the steps of the first n assets end.
 spec fn Plan.steps_at(self, assets: [Asset], n: Int) -> Int {
   require 0 <= n <= @order.size
 
-  @directory.starts[5] + 12 * steps_before(assets, @order, n)
+  @directory.start(:steps) + 12 * steps_before(assets, @order, n)
 }
 
 spec fn Plan.record_at(self, asset: Int) -> Int {
@@ -111,7 +111,7 @@ spec fn has_steps(whole: [u8], plan: Plan, assets: [Asset], n: Int) -> Bool {
 }
 
 spec fn has_entry(whole: [u8], plan: Plan, assets: [Asset], i: Int) -> Bool {
-  at = plan.directory.starts[6] + 12 * i
+  at = plan.directory.start(:index) + 12 * i
   0 <= i < assets.size
     and word(whole, at) == plan.string_at(assets[i].name)
     and word(whole, at + 4) == rules.number_for(kind_of(assets[i]))
