@@ -10,6 +10,12 @@ pub data StepRow { animation: Size, position: Size }
 // What holds a field. `directory` is the header's offset and count for one table.
 pub type Holder = header | directory(Table) | row(Row) | step(StepRow)
 
+pub fn Holder.of_row(table: Table, position: Size) -> Holder { :row(Row { table, position }) }
+
+pub fn Holder.of_step(animation: Size, position: Size) -> Holder {
+  :step(StepRow { animation, position })
+}
+
 pub type Field =
   | magic
   | version

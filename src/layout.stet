@@ -4,6 +4,7 @@ pub const magic: u32 = 0x544b_4142  // This is "BAKT" as a little-endian number.
 pub const version: u32 = 1
 pub const word_size = 4
 pub const directory_start = 12
+pub const extent_size = 8  // An extent is one table's offset and count.
 pub const header_size = 68
 
 // The header's size field is a u32, and a block is a whole number of words.
@@ -22,6 +23,33 @@ pub table Table | record_size: Int {
   animations    | 12
   steps         | 12
   index         | 12
+}
+
+// Where each field is in its record. A sprite, a sound and an animation all begin with their name.
+pub table Slot         | offset: Int {
+  header_magic         | 0
+  header_version       | 4
+  header_block_size    | 8
+  extent_offset        | 0
+  extent_count         | 4
+  string_text          | 0
+  string_size          | 4
+  asset_name           | 0
+  sprite_image         | 4
+  sprite_x             | 8
+  sprite_y             | 12
+  sprite_width         | 16
+  sprite_height        | 20
+  sound_file           | 4
+  sound_volume         | 8
+  animation_steps      | 4
+  animation_step_count | 8
+  step_kind            | 0
+  step_target          | 4
+  step_hold_ms         | 8
+  entry_name           | 0
+  entry_kind           | 4
+  entry_target         | 8
 }
 
 // A kind of asset. A block stores it as its position here.

@@ -3,11 +3,12 @@
 must not panic
 
 import ./assets { BreachOf }
-import ./bad_field { Field, Holder, Row, StepRow }
+import ./bad_field { Field, Holder }
 import ./format_rules as rules
-import ./layout { Kind, Table }
+import ./layout { Kind }
 import ./limit_rules { animations_fit, sounds_fit, sprites_fit, step_count, steps_fit }
 import ./limits { Bound, Breach, Limit, Limits, is_plain }
+import ./reading { count_of, load, position_of, record_at, step_at }
 
 // This holds one allocation at a time, so a host that gives it no heap leaks nothing if one fails.
 pub fn check(block: [u8], limits: Limits) fails Breach {
@@ -53,27 +54,8 @@ pub fn with_name(block: [u8], breach: Breach) -> BreachOf {
     }
   }
 
-  asset = text_at(block, word(block, record))
+  asset = text_at(block, load(block, record, :asset_name))
   BreachOf { asset, step, field: breach.field, reason: breach.reason }
-}
-
-// Fields are widened as they're read, so their sums are exact.
-inline fn word(block: [u8], at: Int) -> Int { block.load_le32(at) }
-
-inline fn start_of(block: [u8], table: Table) -> Int {
-  word(block, layout.directory_start + Int(table) * 8)
-}
-
-inline fn count_of(block: [u8], table: Table) -> Int {
-  word(block, layout.directory_start + Int(table) * 8 + 4)
-}
-
-inline fn record_at(block: [u8], table: Table, position: Int) -> Int {
-  start_of(block, table) + position * table.record_size
-}
-
-inline fn position_of(block: [u8], table: Table, offset: Int) -> Int {
-  (offset - start_of(block, table)) / table.record_size
 }
 
 fn text_at(block: [u8], string: Int) -> [u8] {
@@ -81,8 +63,8 @@ fn text_at(block: [u8], string: Int) -> [u8] {
   claim result == rules.text_of(block, string)
 
   prove rules.is_good_string(block, (string - rules.start(block, :strings)) / 8)
-  start = word(block, string)
-  block[start..start + word(block, string + 4)]
+  start = load(block, string, :string_text)
+  block[start..start + load(block, string, :string_size)]
 }
 
 spec fn are_judged(block: [u8], plain: [Bool]) -> Bool {
@@ -103,9 +85,9 @@ fn judge_strings(block: [u8]) -> List<Bool> {
   )
 }
 
-inline fn check_file(block: [u8], at: Int, plain: [Bool], holder: Holder, field: Field)
+inline fn check_file(block: [u8], string: Int, plain: [Bool], holder: Holder, field: Field)
     fails Breach {
-  if not plain[position_of(block, :strings, word(block, at))] {
+  if not plain[position_of(block, :strings, string)] {
     fail Breach { holder, field, reason: :not_plain }
   }
 }
@@ -138,11 +120,14 @@ fn check_sprites(block: [u8], limits: Limits, plain: [Bool]) fails Breach {
     invariant sprites_fit(block, limits, i)
 
     prove rules.has_good_name_and_file(block, :sprites, i)
-    holder = Holder.row(Row { table: :sprites, position: i })
-    at = record_at(block, :sprites, i)
-    if limits.plain_files { check_file(block, at + 4, plain, holder, :image) }
-    right = word(block, at + 8) + word(block, at + 16)
-    bottom = word(block, at + 12) + word(block, at + 20)
+    holder = Holder.of_row(:sprites, i)
+    sprite = record_at(block, :sprites, i)
+    if limits.plain_files {
+      check_file(block, load(block, sprite, :sprite_image), plain, holder, :image)
+    }
+
+    right = load(block, sprite, :sprite_x) + load(block, sprite, :sprite_width)
+    bottom = load(block, sprite, :sprite_y) + load(block, sprite, :sprite_height)
     check_amount(right, :width, limits.width, holder, :width)
     check_amount(bottom, :height, limits.height, holder, :height)
   }
@@ -158,10 +143,13 @@ fn check_sounds(block: [u8], limits: Limits, plain: [Bool]) fails Breach {
     invariant sounds_fit(block, limits, i)
 
     prove rules.has_good_name_and_file(block, :sounds, i)
-    holder = Holder.row(Row { table: :sounds, position: i })
-    at = record_at(block, :sounds, i)
-    if limits.plain_files { check_file(block, at + 4, plain, holder, :file) }
-    check_amount(word(block, at + 8), :volume, limits.volume, holder, :volume)
+    holder = Holder.of_row(:sounds, i)
+    sound = record_at(block, :sounds, i)
+    if limits.plain_files {
+      check_file(block, load(block, sound, :sound_file), plain, holder, :file)
+    }
+
+    check_amount(load(block, sound, :sound_volume), :volume, limits.volume, holder, :volume)
   }
 }
 
@@ -214,7 +202,7 @@ fn add_up(block: [u8], limits: Limits, known: [Totals], i: Size) -> Totals fails
   prove rules.is_good_animation(block, i)
   animation = record_at(block, :animations, i)
   var totals = Totals {}
-  for j in 0..word(block, animation + 8) {
+  for j in 0..load(block, animation, :animation_step_count) {
     invariant totals.describe(block, limits, i, j) and steps_fit(block, limits, i, j)
 
     prove rules.is_good_step(block, animation, j)
@@ -222,11 +210,11 @@ fn add_up(block: [u8], limits: Limits, known: [Totals], i: Size) -> Totals fails
     // So if this step goes over a limit, the whole animation does.
     proof limit_rules.totals_never_fall(block, i, j + 1, step_count(block, i))
 
-    holder = Holder.step(StepRow { animation: i, position: j })
-    at = word(block, animation + 4) + j * Table.steps.record_size
+    holder = Holder.of_step(i, j)
+    step = step_at(block, animation, j)
     var depth = Int(totals.depth), steps = Int(totals.steps) + 1, duration = Int(totals.duration)
-    if word(block, at) == Int(Kind.animation) {
-      inner = known[position_of(block, :animations, word(block, at + 4))]
+    if load(block, step, :step_kind) == Int(Kind.animation) {
+      inner = known[position_of(block, :animations, load(block, step, :step_target))]
       depth = max(depth, Int(inner.depth) + 1)
       steps += inner.steps
       duration += inner.duration
@@ -235,7 +223,7 @@ fn add_up(block: [u8], limits: Limits, known: [Totals], i: Size) -> Totals fails
     totals.depth = tally(depth, :depth, limits.depth, holder, :target)
     totals.steps = tally(steps, :steps, limits.steps, holder, :target)
     check_amount(duration, :duration, limits.duration, holder, :target)
-    duration += word(block, at + 8)
+    duration += load(block, step, :step_hold_ms)
     totals.duration = tally(duration, :duration, limits.duration, holder, :hold_ms)
   }
 

@@ -3,10 +3,11 @@
 
 must not panic
 
-import ./bad_field { BadField, Field, Holder, Problem, Row, StepRow }
+import ./bad_field { BadField, Field, Holder, Problem }
 import ./field_rules
 import ./format_rules as rules
-import ./layout { Kind, Table }
+import ./layout { Kind, Slot, Table }
+import ./reading { count_of, load, record_at, start_of, step_at }
 
 pub fn verify(block: [u8]) fails BadField {
   claim succeeds == rules.is_well_formed(block)
@@ -26,11 +27,11 @@ fn check_preamble(block: [u8]) fails BadField {
   claim if fails bad { field_rules.is_first_in_preamble(block, bad) }
   claim if succeeds { layout.header_size <= block.size <= 0xffff_ffff }
 
-  magic = block.le32(0) else fail BadField(:header, :magic, :truncated)
+  magic = block.le32(Slot.header_magic.offset) else fail BadField(:header, :magic, :truncated)
   if magic != layout.magic { fail BadField(:header, :magic, :wrong_magic) }
-  version = block.le32(4) else fail BadField(:header, :version, :truncated)
+  version = block.le32(Slot.header_version.offset) else fail BadField(:header, :version, :truncated)
   if version != layout.version { fail BadField(:header, :version, :unknown_version) }
-  size = block.le32(8) else fail BadField(:header, :size, :truncated)
+  size = block.le32(Slot.header_block_size.offset) else fail BadField(:header, :size, :truncated)
   if size != block.size or size < layout.header_size { fail BadField(:header, :size, :wrong_size) }
 }
 
@@ -91,15 +92,12 @@ fn read_tables(block: [u8]) -> Tables fails BadField {
 
 // Reads the header's entry for a table, which has to begin at `start`.
 inline fn read_extent(block: [u8], table: Table, start: Offset) -> Extent fails BadField {
-  at = layout.directory_start + Int(table) * 8
-  if block.load_le32(at) != start { fail BadField(:directory(table), :offset, :misplaced) }
-  count = Int(block.load_le32(at + 4))
+  if start_of(block, table) != start { fail BadField(:directory(table), :offset, :misplaced) }
+  count = count_of(block, table)
   end = start + count * table.record_size
   if end > block.size { fail BadField(:directory(table), :count, :overrun) }
   Extent { start, count, end }
 }
-
-fn row(table: Table, position: Size) -> Holder { :row(Row { table, position }) }
 
 // No two strings share any text, so a hostile block can't have the same bytes read over and over.
 fn check_strings(block: [u8], tables: Tables) fails BadField {
@@ -114,10 +112,10 @@ fn check_strings(block: [u8], tables: Tables) fails BadField {
     invariant i == 0 or previous == rules.text_of(block, rules.row(block, :strings, i - 1))
     invariant every k in 0..i { rules.is_good_string(block, k) }
 
-    holder = row(:strings, i)
-    at = tables.strings.start + i * Table.strings.record_size
-    if block.load_le32(at) != start { fail BadField(holder, :text, :misplaced) }
-    size = Int(block.load_le32(at + 4))
+    holder = Holder.of_row(:strings, i)
+    string = record_at(block, :strings, i)
+    if load(block, string, :string_text) != start { fail BadField(holder, :text, :misplaced) }
+    size = load(block, string, :string_size)
     end = start + layout.padded_size(size)
     if end > tables.text.end { fail BadField(holder, :size, :overrun) }
 
@@ -135,11 +133,11 @@ fn check_strings(block: [u8], tables: Tables) fails BadField {
 }
 
 // Whether one of a table's records starts at this offset.
-inline fn Extent.has_record_at(self, offset: u32, table: Table) -> Bool {
+inline fn Extent.has_record_at(self, offset: Int, table: Table) -> Bool {
   @start <= offset < @end and (offset - @start) % table.record_size == 0
 }
 
-inline fn Tables.has_asset_at(self, offset: u32, kind: Kind) -> Bool {
+inline fn Tables.has_asset_at(self, offset: Int, kind: Kind) -> Bool {
   match kind {
     :sprite => @sprites.has_record_at(offset, :sprites)
     :sound => @sounds.has_record_at(offset, :sounds)
@@ -148,32 +146,26 @@ inline fn Tables.has_asset_at(self, offset: u32, kind: Kind) -> Bool {
 }
 
 // Explains an offset that doesn't lead to the record that it should.
-fn bad_link(block: [u8], offset: u32) -> Problem {
+fn bad_link(block: [u8], offset: Int) -> Problem {
   if offset % layout.word_size != 0 { return :misaligned }
   if offset >= block.size { :outside_block } else { :wrong_target }
 }
 
-// Reads a field that has to be the offset of a string.
-inline fn read_string(block: [u8], tables: Tables, at: Int, holder: Holder, field: Field) -> u32
+// Checks that a link is the offset of a string.
+inline fn check_string_link(block: [u8], tables: Tables, link: Int, holder: Holder, field: Field)
     fails BadField {
-  offset = block.load_le32(at)
-  if not tables.strings.has_record_at(offset, :strings) {
-    fail BadField(holder, field, bad_link(block, offset))
+  if not tables.strings.has_record_at(link, :strings) {
+    fail BadField(holder, field, bad_link(block, link))
   }
-
-  offset
 }
 
-// Reads a `kind` and the `target` after it, which has to be the offset of an asset of that kind.
-inline fn read_target(block: [u8], tables: Tables, at: Int, holder: Holder) -> (Kind, u32)
+// Checks that a kind is known, and that its target is the offset of an asset of that kind.
+inline fn check_asset_link(block: [u8], tables: Tables, kind: Int, target: Int, holder: Holder)
     fails BadField {
-  kind = Kind.all.get(block.load_le32(at)) else fail BadField(holder, :kind, :unknown_kind)
-  target = block.load_le32(at + 4)
-  if not tables.has_asset_at(target, kind) {
+  known = Kind.all.get(kind) else fail BadField(holder, :kind, :unknown_kind)
+  if not tables.has_asset_at(target, known) {
     fail BadField(holder, :target, bad_link(block, target))
   }
-
-  (kind, target)
 }
 
 fn check_sprites(block: [u8], tables: Tables) fails BadField {
@@ -186,9 +178,10 @@ fn check_sprites(block: [u8], tables: Tables) fails BadField {
   for i in 0..tables.sprites.count {
     invariant every k in 0..i { rules.has_good_name_and_file(block, :sprites, k) }
 
-    at = tables.sprites.start + i * Table.sprites.record_size
-    _ = read_string(block, tables, at, row(:sprites, i), :name)
-    _ = read_string(block, tables, at + 4, row(:sprites, i), :image)
+    holder = Holder.of_row(:sprites, i)
+    sprite = record_at(block, :sprites, i)
+    check_string_link(block, tables, load(block, sprite, :asset_name), holder, :name)
+    check_string_link(block, tables, load(block, sprite, :sprite_image), holder, :image)
   }
 }
 
@@ -200,9 +193,10 @@ fn check_sounds(block: [u8], tables: Tables) fails BadField {
   for i in 0..tables.sounds.count {
     invariant every k in 0..i { rules.has_good_name_and_file(block, :sounds, k) }
 
-    at = tables.sounds.start + i * Table.sounds.record_size
-    _ = read_string(block, tables, at, row(:sounds, i), :name)
-    _ = read_string(block, tables, at + 4, row(:sounds, i), :file)
+    holder = Holder.of_row(:sounds, i)
+    sound = record_at(block, :sounds, i)
+    check_string_link(block, tables, load(block, sound, :asset_name), holder, :name)
+    check_string_link(block, tables, load(block, sound, :sound_file), holder, :file)
   }
 }
 
@@ -226,23 +220,31 @@ fn check_animations(block: [u8], tables: Tables) fails BadField {
     // A failure below has to show that this very animation is bad.
     prove if rules.has_good_animations(block) { rules.is_good_animation(block, i) }
 
-    holder = row(:animations, i)
-    at = tables.animations.start + i * Table.animations.record_size
-    _ = read_string(block, tables, at, holder, :name)
-    if block.load_le32(at + 4) != start { fail BadField(holder, :steps, :misplaced) }
-    count = Int(block.load_le32(at + 8))
+    holder = Holder.of_row(:animations, i)
+    animation = record_at(block, :animations, i)
+    check_string_link(block, tables, load(block, animation, :asset_name), holder, :name)
+    if load(block, animation, :animation_steps) != start {
+      fail BadField(holder, :steps, :misplaced)
+    }
+
+    count = load(block, animation, :animation_step_count)
     end = start + count * Table.steps.record_size
     if end > tables.steps.end { fail BadField(holder, :step_count, :overrun) }
 
     for j in 0..count {
-      invariant every k in 0..j { rules.is_good_step(block, at, k) }
+      invariant every k in 0..j { rules.is_good_step(block, animation, k) }
 
       // The same goes for this step.
-      prove if rules.is_good_animation(block, i) { rules.is_good_step(block, at, j) }
+      prove if rules.is_good_animation(block, i) { rules.is_good_step(block, animation, j) }
 
-      step = Holder.step(StepRow { animation: i, position: j })
-      (kind, target) = read_target(block, tables, start + j * Table.steps.record_size, step)
-      if kind is :animation and target >= at { fail BadField(step, :target, :not_earlier) }
+      step_holder = Holder.of_step(i, j)
+      step = step_at(block, animation, j)
+      kind = load(block, step, :step_kind)
+      target = load(block, step, :step_target)
+      check_asset_link(block, tables, kind, target, step_holder)
+      if kind == Int(Kind.animation) and target >= animation {
+        fail BadField(step_holder, :target, :not_earlier)
+      }
     }
 
     start = end
@@ -257,7 +259,7 @@ fn check_index(block: [u8], tables: Tables) fails BadField {
   claim succeeds == rules.has_good_index(block)
   claim if fails bad { field_rules.is_first_in_index(block, bad) }
 
-  var previous_name = u32(0)
+  var previous_name = 0
   for i in 0..tables.index.count {
     invariant i == 0 or previous_name == rules.word(block, rules.row(block, :index, i - 1))
 
@@ -267,12 +269,14 @@ fn check_index(block: [u8], tables: Tables) fails BadField {
     // A failure below has to show that this very entry is bad.
     prove if rules.has_good_index(block) { rules.is_good_entry(block, i) }
 
-    holder = row(:index, i)
-    at = tables.index.start + i * Table.index.record_size
-    name = read_string(block, tables, at, holder, :name)
+    holder = Holder.of_row(:index, i)
+    entry = record_at(block, :index, i)
+    name = load(block, entry, :entry_name)
+    check_string_link(block, tables, name, holder, :name)
     if i > 0 and name <= previous_name { fail BadField(holder, :name, :out_of_order) }
-    (_, target) = read_target(block, tables, at + 4, holder)
-    if block.load_le32(target) != name { fail BadField(holder, :target, :wrong_name) }
+    target = load(block, entry, :entry_target)
+    check_asset_link(block, tables, load(block, entry, :entry_kind), target, holder)
+    if load(block, target, :asset_name) != name { fail BadField(holder, :target, :wrong_name) }
     previous_name = name
   }
 }
