@@ -1,6 +1,6 @@
 import ./bad_field { Problem }
 import ./baking { bake }
-import ./samples { animation, play, show, sound, sprite, start, words }
+import ./samples { animation, bad_field_in, play, show, sound, sprite, start, words }
 
 // The tables of this block start at 68 (strings), 124 (text), 176 (sprites), 224 (sounds),
 // 236 (animations), 260 (steps) and 308 (index), and it ends at 368. Its strings are a.ogg, a.png,
@@ -17,18 +17,15 @@ fn sample() -> List<u8> {
   ])
 }
 
-type Verdict = (Text, Problem)?
-
-fn verdict(block: [u8]) -> Verdict {
-  verify(block) catch bad { return (bad.path(), bad.problem) }
-  none
+fn path_and_problem(block: [u8]) -> (Text, Problem)? {
+  bad_field_in(block).map(bad => (bad.path(), bad.problem))
 }
 
-// The verdict on the sample, once one of its words is changed.
-fn changed(at: Size, value: u32) -> Verdict {
+// What's refused in the sample, once one of its words is changed.
+fn changed(at: Size, value: u32) -> (Text, Problem)? {
   var block = sample()
   block.store_le32(at, value)
-  verdict(block)
+  path_and_problem(block)
 }
 
 test "baked blocks are approved" {
@@ -40,7 +37,7 @@ test "baked blocks are approved" {
 test "a block that's cut short anywhere is refused" {
   block = sample()
   for size in 0..block.size {
-    expect verdict(block[..size]) == match size {
+    expect path_and_problem(block[..size]) == match size {
       0..=3 => ("header.magic", :truncated)
       4..=7 => ("header.version", :truncated)
       8..=11 => ("header.size", :truncated)
@@ -52,14 +49,14 @@ test "a block that's cut short anywhere is refused" {
 test "a block that owns up to being smaller than a header is refused" {
   var block = copy sample()[..64]
   block.store_le32(8, 64)
-  expect verdict(block) == ("header.size", :wrong_size)
+  expect path_and_problem(block) == ("header.size", :wrong_size)
 }
 
 test "bytes after the last table are refused" {
   var block = sample() + [0, 0, 0, 0]
-  expect verdict(block) == ("header.size", :wrong_size)
+  expect path_and_problem(block) == ("header.size", :wrong_size)
   block.store_le32(8, 372)
-  expect verdict(block) == ("header.size", :left_over)
+  expect path_and_problem(block) == ("header.size", :left_over)
 }
 
 test "a bad header field is named" {
@@ -94,7 +91,7 @@ test "a bad string is named" {
 
 test "text that no string owns is refused" {
   block = concat(["BAKT", words([1, 72, 68, 0, 68, 1]), words([72, 0]).repeat(5), words([0])])
-  expect verdict(block) == ("header.text.count", :left_over)
+  expect path_and_problem(block) == ("header.text.count", :left_over)
 }
 
 test "a bad link to a string is named" {
@@ -128,7 +125,7 @@ test "an animation that contains itself is refused" {
   // Here walk plays intro, which plays walk.
   var block = sample()
   block[260..268].copy_from(words([2, 248]))
-  expect verdict(block) == ("animations[0].steps[0].target", :not_earlier)
+  expect path_and_problem(block) == ("animations[0].steps[0].target", :not_earlier)
 }
 
 test "a bad index entry is named" {
@@ -143,7 +140,7 @@ test "of two bad fields, the first is named" {
   var block = sample()
   block.store_le32(360, 7)
   block.store_le32(200, 7)
-  expect verdict(block) == ("sprites[1].name", :misaligned)
+  expect path_and_problem(block) == ("sprites[1].name", :misaligned)
 }
 
 test "a refusal reads as a sentence" {

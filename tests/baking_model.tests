@@ -7,13 +7,7 @@ import ../src/assets { Asset, Step, StepOf }
 import ../src/layout { Kind }
 import ../src/samples { animation, play, sound, sprite }
 import ./drafts { Draft, DraftStep, Word, mended, with_assets }
-
-fn word(block: [u8], at: Int) -> Int { block.load_le32(at) }
-
-fn string(block: [u8], field: Int) -> [u8] {
-  record = word(block, field)
-  block[word(block, record)..word(block, record) + word(block, record + 4)]
-}
+import ./plain_reader { string, word }
 
 // Returns the offset of a name's index entry, by a binary search.
 fn find_entry(block: [u8], name: [u8]) -> Int? {

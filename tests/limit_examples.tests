@@ -1,66 +1,17 @@
 // Examples of verifying and baking under limits.
 
-import ../baked { bake, bake_under, verify_under }
-import ../src/assets { Asset, Sprite, Step }
+import ../baked { bake, bake_under }
+import ../src/assets { Step }
 import ../src/limits { Limits }
-import ../src/samples { animation, play, sound, sprite }
+import ../src/samples {
+  animation, just_enough, play, rectangle, refusal, sound, sprite, the_walk, verdict_under,
+  with_the_walk,
+}
 
 const largest: u32 = 4_294_967_295
 
-fn rectangle(name: [u8], x: u32, y: u32, width: u32, height: u32) -> Asset {
-  Asset { name, content: :sprite(Sprite { image: "hero.png", x, y, width, height }) }
-}
-
-// Passes a small game's assets to `use`. They borrow their steps, and so can't be returned.
-pub fn with_the_walk<E>(use: fn([Asset]) fails E) {
-  stride = [
-    Step { kind: :sprite, target: "left", hold_ms: 120 },
-    Step { kind: :sound, target: "step", hold_ms: 0 },
-    Step { kind: :sprite, target: "right", hold_ms: 120 },
-  ]
-
-  walk = [
-    Step { kind: :animation, target: "stride", hold_ms: 0 },
-    Step { kind: :animation, target: "stride", hold_ms: 20 },
-  ]
-
-  use([
-    rectangle("left", 0, 0, 16, 24),
-    rectangle("right", 16, 0, 16, 24),
-    sound("step", "step.ogg"),
-    animation("stride", stride),
-    animation("walk", walk),
-  ])
-}
-
-pub fn the_walk() -> List<u8> {
-  var block = List<u8>()
-  with_the_walk(assets => { block = bake(assets) })
-  block
-}
-
-pub fn verdict(block: [u8], limits: Limits) -> Text {
-  verify_under(block, limits) catch refusal { return "{refusal}" }
-  "approved"
-}
-
-pub fn refusal(assets: [Asset], limits: Limits) -> Text {
-  _ = bake_under(assets, limits) catch problem { return "{problem}" }
-  "baked"
-}
-
-pub const just_enough = Limits {
-  width: 32,
-  height: 24,
-  volume: 80,
-  depth: 1,
-  steps: 8,
-  duration: 500,
-  plain_files: true,
-}
-
 test "a value that equals its limit passes" {
-  expect verdict(the_walk(), just_enough) == "approved"
+  expect verdict_under(the_walk(), just_enough) == "approved"
 
   nothing = Limits {
     width: 0,
@@ -72,7 +23,7 @@ test "a value that equals its limit passes" {
     plain_files: true,
   }
 
-  expect verdict(bake([animation("rest", [])]), nothing) == "approved"
+  expect verdict_under(bake([animation("rest", [])]), nothing) == "approved"
 }
 
 test "the first sprite or sound that's over a limit is named" {
@@ -82,23 +33,23 @@ test "the first sprite or sound that's over a limit is named" {
     (Limits { width: 0, height: 0, volume: 0 }, "sprites[0].width goes over the width limit of 0"),
     (Limits { volume: 79, depth: 0 }, "sounds[0].volume goes over the volume limit of 79"),
   ] {
-    expect verdict(the_walk(), limits) == message
+    expect verdict_under(the_walk(), limits) == message
   }
 }
 
 test "a rectangle's edge doesn't wrap at 32 bits" {
   block = bake([rectangle("far", largest, 1, 1, largest)])
-  expect verdict(block, Limits {}) == "approved"
-  expect verdict(block, Limits { width: largest })
+  expect verdict_under(block, Limits {}) == "approved"
+  expect verdict_under(block, Limits { width: largest })
     == "sprites[0].width goes over the width limit of 4294967295"
-  expect verdict(block, Limits { height: largest })
+  expect verdict_under(block, Limits { height: largest })
     == "sprites[0].height goes over the height limit of 4294967295"
 }
 
 test "the whole block's form is judged before any limit" {
   var block = the_walk()
   block.store_le32(block.size - 8, 3)
-  expect verdict(block, each(Limits { width: 0 }, Limits {}))
+  expect verdict_under(block, each(Limits { width: 0 }, Limits {}))
     == "index[4].kind isn't a kind of asset"
 }
 
@@ -106,7 +57,7 @@ const only_plain = Limits { plain_files: true }
 
 test "a plain file is approved, whatever its asset is named" {
   file = each("a.png", "mods/é/a b.png", ".hidden/a..b", "NUL")
-  expect verdict(bake([sprite(`../"x`, file), sound("C:", file)]), only_plain) == "approved"
+  expect verdict_under(bake([sprite(`../"x`, file), sound("C:", file)]), only_plain) == "approved"
 }
 
 test "a file that isn't plain is refused" {
@@ -114,19 +65,21 @@ test "a file that isn't plain is refused" {
     each("", "a\nb", "a\u{85}b", "../a", "a/./b", "a/.. /b", "/a", "a/", "a//b", "a.", "C:a", `a\b`)
 
   block = bake([sprite(`../"x`, file)])
-  expect verdict(block, Limits {}) == "approved"
-  expect verdict(block, only_plain) == "sprites[0].image isn't a plain file name"
+  expect verdict_under(block, Limits {}) == "approved"
+  expect verdict_under(block, only_plain) == "sprites[0].image isn't a plain file name"
   expect refusal([sprite(`../"x`, file)], only_plain)
     == `the image of "../\"x" isn't a plain file name`
 
   // This string is a name too, which doesn't excuse it.
-  expect verdict(bake([sound(file, file)]), only_plain) == "sounds[0].file isn't a plain file name"
+  expect verdict_under(bake([sound(file, file)]), only_plain)
+    == "sounds[0].file isn't a plain file name"
 }
 
 test "a record's file is judged before its numbers" {
   limits = Limits { width: 0, volume: 0, plain_files: true }
-  expect verdict(bake([sprite("a", "")]), limits) == "sprites[0].image isn't a plain file name"
-  expect verdict(bake([sound("a", "")]), limits) == "sounds[0].file isn't a plain file name"
+  expect verdict_under(bake([sprite("a", "")]), limits)
+    == "sprites[0].image isn't a plain file name"
+  expect verdict_under(bake([sound("a", "")]), limits) == "sounds[0].file isn't a plain file name"
 }
 
 test "the first step that takes an animation over a limit is named" {
@@ -138,7 +91,7 @@ test "the first step that takes an animation over a limit is named" {
     (Limits { duration: 480 }, "[1].steps[1].hold_ms goes over the duration limit of 480"),
     (Limits { steps: 7, duration: 479 }, "[1].steps[1].target goes over the steps limit of 7"),
   ] {
-    expect verdict(the_walk(), limits) == "animations{message}"
+    expect verdict_under(the_walk(), limits) == "animations{message}"
   }
 }
 
@@ -151,19 +104,19 @@ fn chain(count: Size, plays: Size, hold_ms: u32) -> List<u8> {
 
 test "65 animations that each play the one before twice are judged at once" {
   block = chain(65, plays: 2, hold_ms: 0)
-  expect verdict(block, Limits { depth: 64, duration: 0 }) == "approved"
-  expect verdict(block, Limits { steps: largest })
+  expect verdict_under(block, Limits { depth: 64, duration: 0 }) == "approved"
+  expect verdict_under(block, Limits { steps: largest })
     == "animations[32].steps[1].target goes over the steps limit of 4294967295"
 }
 
 test "a total that has no limit may be as large as it likes" {
-  expect verdict(chain(200, plays: 2, hold_ms: largest), Limits { depth: 199 }) == "approved"
+  expect verdict_under(chain(200, plays: 2, hold_ms: largest), Limits { depth: 199 }) == "approved"
 }
 
 test "a duration doesn't wrap at 32 bits" {
   steps = [largest, 1].map(hold_ms => Step { kind: :sprite, target: "far", hold_ms })
   block = bake([rectangle("far", largest, 0, 1, 0), animation("long", steps)])
-  expect verdict(block, Limits { duration: largest })
+  expect verdict_under(block, Limits { duration: largest })
     == "animations[0].steps[1].hold_ms goes over the duration limit of 4294967295"
 }
 

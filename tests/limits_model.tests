@@ -2,19 +2,12 @@
 // read here with FORMAT.md's numbers and none of the library's.
 
 import random
-import ../baked { bake, bake_under, verify }
-import ../src/assets { Asset }
+import ../baked { bake }
 import ../src/escaping { escaped }
 import ../src/limits { Limits }
+import ../src/samples { bad_field_in, refusal, the_walk, verdict_under }
 import ./drafts { Draft, DraftStep, mended, with_assets }
-import ./limit_examples { the_walk, verdict }
-
-fn word(block: [u8], at: Int) -> Int { block.load_le32(at) }
-
-fn string(block: [u8], field: Int) -> Text {
-  record = word(block, field)
-  block[word(block, record)..word(block, record) + word(block, record + 4)].utf8_lossy()
-}
+import ./plain_reader { string, word }
 
 fn is_plain(file: Str) -> Bool {
   file.split('/').all(part => {
@@ -47,7 +40,7 @@ fn readings(block: [u8]) -> List<Reading> {
   for (table, entry, size) in [("sprites", 28, 24), ("sounds", 36, 12)] {
     for i in 0..word(block, entry + 4) {
       at = word(block, entry) + size * i
-      odd = if is_plain(string(block, at + 4)) { 0 } else { 1 }
+      odd = if is_plain(string(block, at + 4).utf8_lossy()) { 0 } else { 1 }
       var fields: List<(Str, Int)> = [("file", odd), ("volume", word(block, at + 8))]
       if table == "sprites" {
         fields = [
@@ -137,12 +130,6 @@ fn draw_limits(edit rng: random.Rng, all: [Reading]) -> Limits {
   }
 }
 
-fn outcome(assets: [Asset], limits: Limits) -> Text {
-  block = bake_under(assets, limits) catch problem { return "{problem}" }
-  expect block == bake(assets)
-  "baked"
-}
-
 fn expect_the_players_answers(drafts: [Draft], seed: Int) {
   var rng = random.new(seed)
   with_assets(mended(drafts), assets => {
@@ -152,7 +139,7 @@ fn expect_the_players_answers(drafts: [Draft], seed: Int) {
     for _ in 0..20 {
       limits = draw_limits(edit rng, all)
       rng.shuffle(edit shuffled)
-      expect (verdict(block, limits), outcome(shuffled, limits)) == expected(all, limits)
+      expect (verdict_under(block, limits), refusal(shuffled, limits)) == expected(all, limits)
     }
   })
 }
@@ -183,18 +170,13 @@ test "a block with any one bit flipped gets its old refusal, or else the player'
   var block = the_walk(), rng = random.new(1)
   for bit in 0..block.size * 8 {
     block[bit / 8] ^= u8(1) << (bit % 8)
-    bad_form = verdict_on_form(block)
+    bad_form = bad_field_in(block)?.message()
     all = readings(if bad_form is none { block } else { the_walk() })
     for _ in 0..5 {
       limits = draw_limits(edit rng, all)
-      expect verdict(block, limits) == (bad_form else expected(all, limits).0)
+      expect verdict_under(block, limits) == (bad_form else expected(all, limits).0)
     }
 
     block[bit / 8] ^= u8(1) << (bit % 8)
   }
-}
-
-fn verdict_on_form(block: [u8]) -> Text? {
-  verify(block) catch bad { return bad.message() }
-  none
 }

@@ -1,5 +1,7 @@
 // A slow and obvious verifier, written from FORMAT.md. It shares nothing with the library's.
 
+import ./plain_reader { word }
+
 type Refused { path: Text }
 
 // Returns the path to the block's first bad field, if it has one.
@@ -11,8 +13,6 @@ pub fn first_bad_field(block: [u8]) -> Text? {
 fn need(is_good: Bool, path: Str) {
   if not is_good { fail Refused { path } }
 }
-
-fn word(block: [u8], at: Int) -> Int { block.load_le32(at) }
 
 // The offset of every record in a table, and where the table starts and ends.
 data Listing { records: List<Int>, start: Int, end: Int }

@@ -3,8 +3,10 @@
 import ../baked { bake, bake_under }
 import ../src/assets { Asset, Sound, Sprite, Step }
 import ../src/limits { Limits }
-import ../src/samples { animation, play, show, sound, sprite, start }
-import ./limit_examples { just_enough, refusal, the_walk, verdict, with_the_walk }
+import ../src/samples {
+  animation, just_enough, play, refusal, show, sound, sprite, start, the_walk, verdict_under,
+  with_the_walk,
+}
 
 const no_limits = Limits {}
 
@@ -59,7 +61,7 @@ test "a block that has a name twice is still refused" {
   var block = the_walk()
   index = Int(block.load_le32(60))
   block[index + 12..index + 24].copy_from(the_walk()[index..index + 12])
-  expect verdict(block, no_limits).starts_with("index[1].name ")
+  expect verdict_under(block, no_limits).starts_with("index[1].name ")
 }
 
 test "an animation keeps steps that are alike" {

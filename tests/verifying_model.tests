@@ -1,14 +1,9 @@
 // Damages baked blocks, and expects the verifier to give the plain one's answer on each.
 
-import ../baked { bake, verify }
-import ../src/samples { animation, play, show, sound, sprite, start }
+import ../baked { bake }
+import ../src/samples { animation, bad_field_in, play, show, sound, sprite, start }
 import ./drafts { Draft, mended, with_assets }
 import ./plain_verifier { first_bad_field }
-
-fn refused_at(block: [u8]) -> Text? {
-  verify(block) catch bad { return bad.path() }
-  none
-}
 
 fn sample() -> List<u8> {
   walk = [show("hero"), start("thud")]
@@ -33,7 +28,7 @@ test "every word of a block, set to every offset in it and to some huge numbers"
     original = block.load_le32(at)
     for value in values {
       block.store_le32(at, value)
-      expect refused_at(block) == first_bad_field(block)
+      expect bad_field_in(block)?.path() == first_bad_field(block)
     }
 
     block.store_le32(at, original)
@@ -44,7 +39,7 @@ test "every bit of a block, flipped" {
   var block = sample()
   for bit in 0..block.size * 8 {
     block[bit / 8] ^= u8(1) << (bit % 8)
-    expect refused_at(block) == first_bad_field(block)
+    expect bad_field_in(block)?.path() == first_bad_field(block)
     block[bit / 8] ^= u8(1) << (bit % 8)
   }
 }
@@ -75,7 +70,7 @@ test "generated blocks, damaged in several places" (drafts: List<Draft>, damages
     expect first_bad_field(block) is none
     for damage in damages {
       apply(edit block, damage)
-      expect refused_at(block) == first_bad_field(block)
+      expect bad_field_in(block)?.path() == first_bad_field(block)
     }
   })
 }
