@@ -75,8 +75,10 @@ fn shared_names(sorted: [Asset]) -> SharedNames {
     // A clash of kinds would have ended the loop.
     invariant every k in 1..i { not kinds_clash_at(sorted, k) }
 
-    // The first clash of any other sort is remembered, and so is whether there's a repeat.
+    // The first clash of any other sort is remembered.
     invariant is_first_clash_before(sorted, i, first_clash)
+
+    // So is whether there's a repeat.
     invariant has_repeat or every k in 1..i { sorted[k - 1] != sorted[k] }
 
     name = sorted[i].name

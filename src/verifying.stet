@@ -176,8 +176,6 @@ fn check_sprites(block: [u8], tables: Tables) fails BadField {
   }
 
   for i in 0..tables.sprites.count {
-    invariant every k in 0..i { rules.has_good_name_and_file(block, :sprites, k) }
-
     holder = Holder.of_row(:sprites, i)
     sprite = record_at(block, :sprites, i)
     check_string_link(block, tables, load(block, sprite, :asset_name), holder, :name)
@@ -191,8 +189,6 @@ fn check_sounds(block: [u8], tables: Tables) fails BadField {
   claim if fails bad { field_rules.is_first_in_records(block, :sounds, :file, bad) }
 
   for i in 0..tables.sounds.count {
-    invariant every k in 0..i { rules.has_good_name_and_file(block, :sounds, k) }
-
     holder = Holder.of_row(:sounds, i)
     sound = record_at(block, :sounds, i)
     check_string_link(block, tables, load(block, sound, :asset_name), holder, :name)

@@ -12,8 +12,6 @@ proof fn followed_plan_holds_assets(block: [u8], plan: Plan, assets: [Asset]) {
 
   prove every rank in 0..plan.strings.sorted.size {
     rules.uses_text(assets, text_of(block, format_rules.row(block, :strings, rank)))
-  } by {
-    string_has_its_text(block, plan, assets, rank)
   }
 }
 

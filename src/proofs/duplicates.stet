@@ -96,10 +96,7 @@ proof fn neighbors_differ_between(sorted: [Asset], i: Int, j: Int) {
   claim if sorted[i].name == sorted[j].name { has_neighbors_for(sorted, i, j) }
   decreases j
 
-  if i < j and sorted[i].name == sorted[j].name {
-    prove sorted[j - 1].name == sorted[j].name
-    neighbors_differ_between(sorted, i, j - 1)
-  }
+  if i < j and sorted[i].name == sorted[j].name { neighbors_differ_between(sorted, i, j - 1) }
 }
 
 proof fn clashes_go_by_members(a: [Asset], b: [Asset]) {
@@ -115,8 +112,6 @@ proof fn first_clash_is_unique(a: [Asset], b: [Asset], first: [u8], second: [u8]
   require rules.have_same_members(a, b)
   require rules.is_first_clash(a, first), rules.is_first_clash(b, second)
   claim first == second
-
-  clashes_go_by_members(a, b)
 }
 
 proof fn same_members_permute<T: Exact + Equal>(a: [T], b: [T]) {

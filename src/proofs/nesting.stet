@@ -92,8 +92,6 @@ proof fn path_closes_a_cycle(assets: [Asset], targets: [List<Size>], path: [Visi
   claim rules.has_cycle(assets)
 
   animations = path.map(visit => assets[visit.asset])
-  prove every k in 1..path.size { rules.plays(animations[k - 1], animations[k]) }
-
   prove rules.is_cycle(assets, rules.Chain { animations })
 }
 
