@@ -1,94 +1,107 @@
 # baked
-Bakes a game's sprites, sounds and animations into one block that C++ reads in place, and verifies untrusted blocks before the game touches them. A block has shared strings and a sorted name index, and FORMAT.md gives its layout.
+This library lets a C++ game start quickly, by reading its tables of assets straight from memory. One call bakes the assets into a single block of bytes. Another verifies a block, such as one that a player made, and either approves it or names its first bad field. The game still does its own loading and rendering.
 
-```cpp
-#include <iostream>
-#include "baked_assets.hpp"  // A game that only loads needs just baked_table.hpp.
+There are three kinds of asset, and each name means one asset of any kind.
+- A sprite is a rectangle of an image file.
+- A sound is a file and a volume.
+- An animation is a list of steps. Each step shows a sprite, starts a sound or plays another animation, and then waits.
 
-int main() {
-  baked::Assets assets;
-  assets.add_sprite("hero", "sheet.png", 0, 0, 16, 24);
-  assets.add_animation("idle", {{baked::Kind::sprite, "hero", 500}});
-  auto result = assets.bake();
-  if (auto* bad = std::get_if<baked::BadAssets>(&result)) {
-    std::cerr << bad->message << "\n";
-    return 1;
-  }
+FORMAT.md gives a block's layout. NOTES.md has the finer rules, such as which refusal comes first.
 
-  // These could as well be the bytes of a player's file.
-  auto verdict = baked::verify(std::get<baked::Block>(result).bytes());
-  if (auto* bad = std::get_if<baked::BadField>(&verdict)) {
-    std::cerr << bad->message << "\n";  // Such as "sprites[3].image points outside the block".
-    return 1;
-  }
-
-  const auto& table = std::get<baked::Table>(verdict);
-  if (auto* hero = table.find<baked::Sprite>("hero")) std::cout << table.text(hero->image) << "\n";
-}
-```
-
-## Building
-This builds the library and cpp/demo.cpp, which bakes a file, loads one of up to 16 MiB and plays up to 100,000 steps of an animation. Put your own program in the demo's place.
-
-    stet release baked.stet --lib c -o dist/c
-    cc -O2 -c dist/c/baked_rt.c -o dist/c/rt.o
-    cc -O2 -c dist/c/baked_try.c -o dist/c/try.o
-    ar rs dist/c/libbaked.a dist/c/rt.o dist/c/try.o
-    c++ -std=c++20 -O2 -Icpp -Idist/c cpp/demo.cpp dist/c/libbaked.a -pthread -o dist/demo
-    dist/demo bake dist/sample.bin
-    dist/demo play dist/sample.bin walk
-
-The headers in cpp/ wrap `baked_bake_under`, `baked_verify`, `baked_verify_under` and `baked_escaped`, from the generated baked.h. These calls may run on any thread, and keep no state.
-
-## Texts and numbers
-Every name, file and target is copied when you give it, so it may be a literal, a string or a view, and may change or go afterward. A step copies its target when the step is made.
-
-A floating-point number doesn't compile, as a limit or as any number of an asset or a step, so round it first. An asset's whole numbers, including a step's wait, are converted as C++ converts them to `uint32_t`. So an x of -1 is 4,294,967,295, and one of 5,000,000,000 is 705,032,704.
-
-A limit is never converted in that way. It may have any integer type, and is refused if it's out of range. But unsigned arithmetic that has already wrapped can't be caught: if `budget` is a `uint32_t` of 1000 and `spent` one of 1001, `budget - spent` is a good limit of 4,294,967,295. So work out a limit in a signed type. Each limit is a `std::optional`, whose number reads back as an `int64_t`.
-
-## Adding an asset again
-You can build one table from several lists that share assets. A repeat is an asset with the same name, kind, fields and steps as an earlier one. Baking skips it with no message, with limits or without. It takes no room in the block, and doesn't count toward the 4 GiB.
-
-Two assets that share a name but differ are refused, as in `two assets are named "step"`. That goes for two of one kind too, such as a sound at two volumes, since keeping the first would make the block depend on the order in which they were added. The message gives the name that sorts first among those that two kinds share, or if there's none, among those that differ within a kind.
-
-## Limits on a player's table
-A block of good form can still hurt a game, with a file such as `../../secret` or an animation that takes centuries. So give limits when you load a player's table.
+## An example
+This program bakes a table to a file, and then loads that file as it would a player's. Save it as game.cpp in the project's folder.
 
 ```cpp
 #include <filesystem>
 #include <fstream>
 #include <iostream>
 #include <vector>
-#include "baked_table.hpp"
 
-constexpr baked::Limits mod_limits{
-    .width = 4096, .height = 4096,  // The largest texture that this game loads
-    .volume = 100,
-    .depth = 8, .steps = 10'000, .duration = 60'000,
-    .plain_files = true,
-};
+#include "baked_assets.hpp"  // A game that only loads can include baked_table.hpp instead.
 
-int main() {
-  const char* path = "mods/table.bin";
+bool fail(std::string_view message) {
+  std::cerr << message << "\n";
+  return false;
+}
+
+bool bake_table(const char* path) {
+  baked::Assets assets;
+  assets.add_sprite("hero", "sheet.png", 0, 0, 16, 24);
+  assets.add_sound("step", "step.ogg", 80);
+  assets.add_animation("walk", {{baked::Kind::sprite, "hero", 120}, {baked::Kind::sound, "step", 0}});
+
+  const auto result = assets.bake();
+  if (auto* bad = std::get_if<baked::BadAssets>(&result)) return fail(bad->message);
+  const auto bytes = std::get<baked::Block>(result).bytes();
+  std::ofstream file(path, std::ios::binary);
+  file.write(reinterpret_cast<const char*>(bytes.data()), std::ssize(bytes));
+  file.close();
+  return file || fail("can't write the file");
+}
+
+bool load_table(const char* path, const baked::Limits& limits) {
   std::error_code error;
   const auto size = std::filesystem::file_size(path, error);
-  if (error || size > 16 << 20) return 1;  // No limit bounds the block's own size.
+  if (error || size > 16 << 20) return fail("the file is missing or too large");
   std::vector<std::byte> bytes(size);
   std::ifstream file(path, std::ios::binary);
-  if (!file.read(reinterpret_cast<char*>(bytes.data()), std::ssize(bytes))) return 1;
+  if (!file.read(reinterpret_cast<char*>(bytes.data()), std::ssize(bytes))) return fail("can't read it");
 
-  auto verdict = baked::verify(bytes, mod_limits);
-  if (auto* bad = std::get_if<baked::BadField>(&verdict)) {
-    std::cerr << bad->message << "\n";  // Such as "sounds[0].volume goes over the volume limit of 100".
-    return 1;
+  const auto verdict = baked::verify(bytes, limits);
+  if (auto* bad = std::get_if<baked::BadField>(&verdict)) return fail("refused: " + bad->message);
+
+  // The table reads `bytes` in place, so it can't outlive them.
+  const auto& table = std::get<baked::Table>(verdict);
+  if (auto* hero = table.find<baked::Sprite>("hero")) {
+    std::cout << "hero is in " << baked::escaped(table.text(hero->image)).value_or("?") << "\n";
   }
+  if (auto* walk = table.find<baked::Animation>("walk")) {
+    std::cout << "walk has " << table.steps(*walk).size() << " steps\n";
+  }
+  return true;
+}
 
-  std::cout << std::get<baked::Table>(verdict).index().size() << " assets\n";
+int main() {
+  baked::Limits limits{.width = 4096, .height = 4096, .volume = 100,
+                       .depth = 8, .steps = 10'000, .duration = 60'000, .plain_files = true};
+  if (!bake_table("dist/table.bin") || !load_table("dist/table.bin", limits)) return 1;
+
+  // A stricter game refuses the same table.
+  limits.volume = 50;
+  load_table("dist/table.bin", limits);
 }
 ```
 
-Any limit may be left out. Each number is from 0 to 4,294,967,295, a value that equals its limit passes, and sums are exact.
+These commands build the library, and then build and run the program. They need `stet` and a C++20 compiler.
+
+```sh
+stet release baked.stet --lib c -o dist/c
+cc -O2 -c dist/c/baked_rt.c -o dist/c/rt.o
+cc -O2 -c dist/c/baked_try.c -o dist/c/try.o
+ar rs dist/c/libbaked.a dist/c/rt.o dist/c/try.o
+c++ -std=c++20 -O2 -Icpp -Idist/c game.cpp dist/c/libbaked.a -pthread -o dist/game
+dist/game
+```
+
+The program prints this:
+
+```text
+hero is in sheet.png
+walk has 2 steps
+refused: sounds[0].volume goes over the volume limit of 50
+```
+
+Your own game needs the three headers in cpp/ and what's built in dist/c/. The library keeps no state, so you can call it from any thread. To see an animation played, build cpp/demo.cpp as dist/demo in the same way. Then run `dist/demo bake dist/sample.bin` and `dist/demo play dist/sample.bin walk`.
+
+## Baking a table
+You can add assets in any order. Every name, file and target is copied when you give it. Numbers have to be whole, so round a floating-point number first, or it won't compile.
+
+You can also build one table from several lists that share assets. An asset that's the same as an earlier one in every field and step is a repeat, and baking skips it with no message. Two assets that share a name but differ are refused, as in `two assets are named "step"`.
+
+A table's author can bake under a game's limits, with `assets.bake(limits)`. That refuses the same field that the game would, but by name, as in `the volume of "step" goes over the volume limit of 50`. Limits aren't stored in the block.
+
+## Loading a player's table
+Given only a block, `verify` judges just its form. A block of good form can still hurt a game, with a file such as `../../secret` or an animation that takes centuries, so give limits too. Any limit may be left out. Each number is from 0 to 4,294,967,295, a value that equals its limit passes, and sums are exact.
 
 | Limit | What it asks |
 |-|-|
@@ -97,87 +110,51 @@ Any limit may be left out. Each number is from 0 to 4,294,967,295, a value that 
 | `depth` | This bounds an animation's depth. That's 0 if it plays no other, and else one more than that of the deepest that it plays. |
 | `steps` | This bounds the steps taken in playing an animation once. Each counts 1, plus all that the animation it plays takes. |
 | `duration` | This bounds the milliseconds of all those steps' waits. Give `steps` too, since any number of steps can wait for 0 ms. |
-| `plain_files` | Each sprite's image and sound's file has to be one or more parts joined by `/`. No part is empty, ends in a dot or a space, or has `\`, `:` or a control character (as for escaping, below). |
-
-The whole block's form is judged first. Next, a limit that's out of range is refused, with a path such as `limits.duration` and the message `limits.duration isn't from 0 to 4294967295`. If there are several, it's the first in the table above. Then the first field that breaks a limit is refused, in the order that NOTES.md gives. The message is the path, and then `isn't a plain file name` or words such as `goes over the steps limit of 7`. With limits, `verify` may take memory, though no more than the block's size.
-
-A table's author can give the same limits, as in `assets.bake(mod_limits)`. That refuses the same field for the same reason, but by name, as in `the volume of "step" goes over the volume limit of 79` or `step 1 of "walk" goes over the steps limit of 7`. A limit that's out of range gets the same message as in verifying. Limits aren't stored in a block, and never change its bytes.
-
-## Names in messages
-A message of `bake` writes a name like this:
-- `\` becomes `\\`, and `"` becomes `\"`.
-- Each byte of a control character (U+0000 to U+001F, and U+007F to U+009F), and each byte that isn't part of valid UTF-8, becomes `\x` and two lowercase hex digits.
-- All else stays, including letters outside ASCII.
-
-A `Table` gives each text exactly as it's stored. To print one in this way, pass it to `baked::escaped`, as the demo does with each name and file in its timeline.
+| `plain_files` | Each sprite's image and sound's file has to be one or more parts joined by `/`. No part is empty, ends in a dot or a space, or has `\`, `:` or a control character. |
 
 ## What the game still has to do
-- Keep the bytes alive and unchanged while it uses a `Table`. So read a player's file into memory, and don't map it. A `Table` borrows them, and nothing is copied.
-  - The compiler catches a temporary, const or not. `verify` doesn't take one that owns its bytes, as in `verify(load())`, and a temporary `Block` doesn't give its `bytes()`. Keep either in a variable. Any span is taken, and so is a temporary view of your own that's a `std::ranges::borrowed_range`.
-  - The rest is left to the game: an owner that goes out of scope, is assigned to or is resized while its `Table` is in use, and a span that was made from a temporary, as in `verify(std::span<const std::byte>(load()))`.
-  - Moving a `Block` to another leaves its bytes where they are, so a `Table` of them is good while their new owner lives. The `Block` that was moved from gives no bytes.
-- Give each record to the `Table` that it came from. A table follows an offset only if it leads to one of its own records of the right kind, and for an animation, only if all the steps are whole steps of its own. Otherwise it gives an empty text (still a C string), no steps or a null target, so it never reads outside its block. But another table's offset may happen to fit, and then gives this table's record, with no sign of the mistake.
-- Open files with care. `plain_files` judges only the text, so links on a disk and devices' names such as `NUL` are left to the game. So are which folder a file is looked for in, how long its name is, whether it exists and what it holds. Without that limit, a file may be `../../secret`.
-- Check each rectangle against its real image, which may be smaller than `width` and `height` allow. A rectangle may also be empty. Without those limits, its edges may overflow 32 bits.
-- Distrust assets' names, which no limit covers. Don't use one as a path, and escape one to print it.
-- Bound the size of the file that it reads, which also bounds the number of assets. A pipe or a device has no size to ask for, so count the bytes as they come, as the demo does.
-- Bound how many animations it plays at once, and how often it repeats one, since the limits are about one playing. An animation may have no steps, or last 0 ms. Without `depth` and `steps`, one may be nested a million deep or be very long, so play it with a stack of your own and only so many steps in a frame, as the demo does.
+- **Keep the bytes alive and unchanged while it uses a `Table`.** Read a player's file into memory, and don't map it. The compiler refuses a temporary that owns its bytes, as in `verify(load())`. It can't see an owner that goes out of scope, is assigned to or is resized, or a span that was made from a temporary.
+- **Bound the size of the file that it reads,** which also bounds the number of assets. A pipe or a device has no size to ask for, so count the bytes as they come, as the demo does.
+- **Bring its own checksum, if it has to notice damage.** A block has none, so a damaged one may be approved. One flipped bit can change a file's name, or make a step wait for 25 days.
+- **Expect long texts.** No limit bounds a text's length, so a name or a file may be nearly as large as the block.
+- **Distrust assets' names,** which no limit covers. Don't use one as a path. A `Table` gives each text exactly as it's stored, so pass it to `baked::escaped` before you print it. Two names may still look alike, since invisible characters such as U+200B aren't escaped.
+- **Open files with care.** `plain_files` judges only the text, so links on a disk and devices' names such as `NUL` are left to the game. So are which folder a file is looked for in, whether it exists and what it holds. Without that limit, a file may be `../../secret`.
+- **Check each rectangle against its real image,** which may be smaller than `width` and `height` allow. A rectangle may also be empty. Without those limits, its edges may overflow 32 bits.
+- **Bound how many animations it plays at once, and how often it repeats one,** since the limits are about one playing. An animation may have no steps, or last 0 ms. Without `depth` and `steps`, one may be nested a million deep or be very long, so play it with a stack of your own and only so many steps in a frame, as the demo does.
+- **Give each record to the `Table` that it came from.** Another table usually gives an empty text, no steps or a null target for it. But the offset may happen to fit, and then it gives its own record, with no sign of the mistake.
+- **Work out a limit in a signed type.** A negative limit is refused, but if `budget` is a `uint32_t` of 1000 and `spent` is one of 1001, `budget - spent` is a good limit of 4,294,967,295. An asset's own numbers are never refused, and wrap as a `uint32_t` does.
+- **Be ready for memory to run out.** A call may then refuse good input, or throw `std::bad_alloc`.
 
 ## What's proved
-The proofs are about the Stet library, as long as memory doesn't run out. The C++ headers that you call it through are only tested, and that includes `find` and all other reading of a `Table`. So are speed and, apart from the last rule below, the words of every path and message.
+The proofs are about the Stet library that the C++ headers call, and they hold as long as memory doesn't run out. They don't cover what the headers check for themselves on each call, which is a block's address, a limit's range and a step's `Kind`. The claims are in baked.stet, proved.stet and src/assets.stet, and the src/*_rules.stet files define their terms.
 
-Verifying any bytes at all:
+These are proved of verifying any bytes at all:
 - It always ends and never crashes, with limits or without. Without them, it needs no memory to reach its verdict.
 - A block is approved exactly when it follows FORMAT.md and keeps any limits that are given.
-- A refusal is for the first bad field, in the order that NOTES.md gives. Form is judged first, so limits never change the refusal of a malformed block. A refusal for a limit has the right limit and number.
+- A refusal is for the first bad field, in the order that NOTES.md gives. Limits never change the refusal of a malformed block, and a refusal for a limit has the right limit and number.
 
-In an approved block:
+These are proved of an approved block:
 - Every offset that can be followed from the header is a multiple of 4, and leads to a whole record of the right kind inside the block. No two records overlap. (An empty list's offset leads to nothing, and may be the block's end.)
 - No animation contains itself, directly or through others.
 - The index is sorted by name, and has every asset once, under its own name.
 - Playing an animation once never nests deeper, takes more steps or lasts longer than the limits that the block was approved under.
 
-Baking any assets:
+These are proved of baking any assets:
 - It always ends and never crashes, with limits or without.
-- Without limits, assets are baked exactly when all of these hold:
-  - No two that differ have one name.
-  - Their names and files are UTF-8 with no zero byte.
-  - Each step names an asset of the step's kind.
-  - No animation contains itself.
-  - The block would be under 4 GiB, not counting repeats.
-- A baked block is approved, and holds just what went in. It has each asset once, with all of its fields and its steps in order. No string is unused or stored twice.
+- Without limits, assets are baked unless two that differ have one name, a name or a file isn't UTF-8 or has a zero byte, a step names no asset of its kind, an animation contains itself, or the block would take 4 GiB or more. In each of those cases they're refused.
+- Two assets that differ and have one name are refused ahead of any other fault, for the name that NOTES.md gives.
+- A baked block is approved, and holds just what went in. It has each asset once, with all of its fields and its steps in order. No string is unused or stored twice. (Baking still verifies each block before it returns it.)
 - Reordering the assets, or repeating any of them, changes neither the bytes nor the refusal, with limits or without.
-- Two assets that differ and have one name are refused ahead of any other fault, for the name that "Adding an asset again" describes. For the other faults in the list above, it's proved that baking refuses, but only tested that it reports the right fault and asset.
 - Limits never change the bytes, or a refusal that baking would give without them. Assets whose block would break one are refused for the same field and reason as in verifying, with the name of the asset that has that field.
-- A refusal's message is valid UTF-8 with no control character, and two different names never give the same message. They may still look alike, since invisible characters such as U+200B aren't escaped.
-
-These rules don't cover a step whose `Kind` isn't one of the three. The C++ header refuses that itself, and hides it and its animation's later steps from the library. So two animations of one name that differ only from that step on are refused for the step, and not for the name.
-
-The claims are in baked.stet and proved.stet, and the one about messages is in src/assets.stet. The src/*_rules.stet files define their terms.
-
-## What's checked at run time
-- `bake` still verifies each block before it returns it, though that's proved to pass.
-- If the library runs out of memory, the C++ `bake` returns an error, and `escaped` gives nothing. The C++ `verify` needs none to approve a block that's given alone. If it has none to judge the limits or to name a bad field, it refuses the block with the path `memory`. What the headers allocate themselves, such as a message's `std::string`, comes from `new`, and so may throw `std::bad_alloc`. An add that throws has no effect on any later bake.
-- The C++ `bake` refuses a step whose `Kind` isn't one of the three, ahead of any limit.
-- The C++ `verify` checks that the block's address is aligned.
-- The C++ `verify` and `bake` check that each limit is in range, so the proofs only speak of limits that are.
+- A refusal's message is valid UTF-8 with no control character, and two different names never give the same message.
 
 ## What's only tested
-- The text of `verify`'s refusal. Its path is compared with a plain verifier's, on every flipped bit of a sample, on every offset in each of its words, and on generated damage. Each reason has an example.
-- How `bake` words a fault. Also, unless two assets that differ have one name, that the fault it reports is one that the assets have, under the right name. These are tried on examples, on generated assets and on every graph of four animations.
-- The words of a refusal for a limit, in verifying and in baking. They're compared with those of a player that takes every step, on generated assets with limits at and just under their real amounts, and for verifying on every flipped bit of a sample.
-- That verifying under limits asks for no more memory than the block's size. It's tried on tables of 0 to 70,000 empty animations, which need the most for each byte.
-- The exact spelling of each escape, and that nothing else in a name is escaped. It's tried on every character, and on drawn names in each message. That includes the message for an unknown `Kind`, which the header puts together.
-- The order of the records in a baked block, which FORMAT.md gives under "What baking chooses". It's compared with a plain model on generated assets, and two blocks are worked by hand.
-- The C++ headers, including the binary search in `find`. Every bit of every number is sent through them and back, and they read thousands of damaged but approved blocks under the address and undefined-behavior sanitizers.
-- That a `Table` follows just the offsets of its own records. It's tried on five tables, with every offset and count up to past the block's end, and with those that could wrap.
-- Which arguments `verify` and `Block::bytes` compile with, for several kinds of owner and span.
-- That each text is baked as it was when it was given. It's tried on ten ways of giving a step its target.
-- That a limit is applied as given or refused, and that a floating-point number doesn't compile. Each limit is tried with eleven integer types around every power of two, set in six ways.
-- That a `Block` gives just the bytes that it owns, through 10,000 random bakes, moves, swaps and drops.
-- That the C++ `bake` and `verify` return, and leak nothing, whichever of the library's allocations fails.
-- That an add, a bake or a move of `Assets` that throws has no effect on a later bake. It's tried on 6,000 drawn calls, with `new` set to throw at a drawn allocation.
-- That the time grows in proportion to a block's size. test/cpp/scale.cpp makes five shapes of table 100 times as large, and fails if baking, or verifying with limits or without, then takes over 15 times as long for each byte. It measured these, on one core:
+- Everything in the C++ headers is only tested. That includes `find` and all other reading of a `Table`, who owns a block's bytes, how texts and numbers are taken, and what doesn't compile.
+- So are the words of every path and message, and the exact spelling of each escape.
+- Unless two assets that differ have one name, it's only tested that baking reports a fault that the assets have, under the right name.
+- The order of the records in a baked block, which FORMAT.md gives, is only tested.
+- So is what happens when memory runs out or a call throws, and that verifying under limits takes no more memory than the block's size.
+- So is speed. A test fails if the time for each byte grows too much with a block's size. It measured these times on one core:
 
 | Assets | Block | Bake | Verify | Verify with limits |
 |-|-:|-:|-:|-:|
@@ -186,4 +163,4 @@ The claims are in baked.stet and proved.stet, and the one about messages is in s
 | 1,000,000 animations, each inside the last | 72 MB | 0.9 s | 25 ms | 62 ms |
 | The largest block, of 358 million steps | 4.3 GB | 14 s | 1.4 s | 2.6 s |
 
-The last row takes 8 GB of memory, so the tests leave it out. To run it, use `sh test/scale.sh --largest`.
+To run the proofs and the tests, use `stet prove --thorough` and `stet test --thorough --scripts`. They leave out the last row, which takes 8 GB of memory, and `sh test/scale.sh --largest` runs it.

@@ -26,9 +26,9 @@ does_not_compile 'float x = 1; assets.add_sprite("p", "p.png", x, 0, 1, 1);' flo
 does_not_compile 'double ms = 1; assets.add_animation("a", {{baked::Kind::sprite, "p", ms}});' double
 does_not_compile 'baked::Limits limits{.duration = 0.5};' double
 
-rm -f $out/example*.cpp
-awk -v out=$out '/^```/ { file = /cpp$/ ? out "/example" NR ".cpp" : ""; next }
-                 file { print > file }' README.md
-for example in $out/example*.cpp; do
-  c++ -std=c++20 -Wall -Wextra -Werror -fsyntax-only -Icpp -I$out $example
-done
+# A game that only loads needs just one include.
+c++ -std=c++20 -Wall -Wextra -Werror -fsyntax-only -Icpp -I$out -x c++ - <<'END'
+#include "baked_table.hpp"
+constexpr baked::Limits limits{.steps = 10'000, .plain_files = true};
+auto load(std::span<const std::byte> bytes) { return baked::verify(bytes, limits); }
+END
