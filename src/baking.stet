@@ -197,11 +197,11 @@ fn Directory.of(needed: Counts) -> Directory fails BadAssets {
   Directory { starts, counts, block_size: u32(end) }
 }
 
-inline fn Directory.start(self, table: Table) -> Int { @starts[Int(table)] }
-inline fn Directory.count(self, table: Table) -> Int { @counts[Int(table)] }
+spec fn Directory.start(self, table: Table) -> Int { @starts[Int(table)] }
+spec fn Directory.count(self, table: Table) -> Int { @counts[Int(table)] }
 
 fn Directory.offset(self, table: Table, position: Int) -> u32 {
-  u32(@start(table) + position * table.record_size)
+  u32(@starts[Int(table)] + position * table.record_size)
 }
 
 // Returns the offset of each asset's record.
@@ -317,7 +317,7 @@ fn put_header(edit block: List<u8>, directory: Directory) {
     invariant block.size == 12 + 8 * i
     invariant adds(preamble, block, whole => every k in 0..i { has_extent(whole, directory, k) })
 
-    put_fields(edit block, [directory.offset(table, 0), u32(directory.count(table))])
+    put_fields(edit block, [directory.offset(table, 0), u32(directory.counts[i])])
   }
 }
 
